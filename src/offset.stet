@@ -1,0 +1,89 @@
+// Exact distances from piano tuning. Nothing here is rounded but the result of `cents`.
+import ./factors { Factor, Positive, factorize }
+
+pub data Ratio { top: Positive, bottom: Positive }
+
+pub Ratio is Shown {
+  fn text(self) -> Text { "{@top}/{@bottom}" }
+}
+
+// How far a pitch is from its key on the piano, as the ratio of their frequencies. That ratio is
+// kept as the power of each factor. The power of 2 is counted in twelfths, since a semitone on the
+// piano is the twelfth root of 2.
+//
+// Offsets that are used together have to come from one list of `coprime_factors`. Then two of them
+// are the same pitch exactly when all their powers are the same.
+pub type Offset { powers: Map<Factor, Int> }
+
+pub fn Offset.power(self, factor: Factor) -> Int { @powers.get(factor) else 0 }
+
+// No distance from the piano.
+pub fn Offset.zero() -> Offset {
+  claim every factor: Factor { result.power(factor) == 0 }
+
+  Offset { powers: Map() }
+}
+
+// How much wider `ratio` is than that many semitones on the piano.
+pub fn Offset.of(ratio: Ratio, semitones: Int, factors: [Factor]) -> Offset {
+  var powers = Map<Factor, Int>()
+  powers[2] = -semitones
+  for (term, sign) in [(ratio.top, 1), (ratio.bottom, -1)] {
+    for factor in factorize(term, factors) {
+      powers.get_or_insert(factor, 0) += sign * parts_per_power(factor)
+    }
+  }
+
+  Offset { powers }
+}
+
+fn parts_per_power(factor: Factor) -> Int {
+  if factor == 2 { 12 } else { 1 }
+}
+
+pub fn Offset.plus(self, other: Offset) -> Offset {
+  claim every factor: Factor { result.power(factor) == @power(factor) + other.power(factor) }
+
+  var powers = copy @powers
+  for factor, power in other.powers { powers[factor] = @power(factor) + power }
+  Offset { powers }
+}
+
+pub fn Offset.minus(self, other: Offset) -> Offset {
+  claim every factor: Factor { result.power(factor) == @power(factor) - other.power(factor) }
+
+  var powers = copy @powers
+  for factor, power in other.powers { powers[factor] = @power(factor) - power }
+  Offset { powers }
+}
+
+// Use this in place of `==`, which tells a power of 0 from one that isn't listed.
+pub fn Offset.is_same(self, other: Offset) -> Bool {
+  claim result == every factor: Factor { @power(factor) == other.power(factor) }
+
+  @powers.all((factor, power) => other.power(factor) == power)
+    and other.powers.all((factor, power) => @power(factor) == power)
+}
+
+// This is only for showing. The factors are sorted so that one pitch always gives one number.
+pub fn Offset.cents(self) -> F64 {
+  var cents = 0.0
+  for factor in @powers.keys().sorted() {
+    cents += F64(@power(factor)) * (F64(1200 / parts_per_power(factor)) * F64(factor).log2())
+  }
+
+  cents
+}
+
+// The offset's size as a ratio in lowest terms, with the larger term on top. Returns none if it
+// isn't a ratio of whole numbers, or if those don't fit in an Int.
+pub fn Offset.size_as_ratio(self) -> Ratio? {
+  var above = 1, below = 1
+  for factor, parts in @powers {
+    if parts % parts_per_power(factor) != 0 { return none }
+    edit term = if parts > 0 { above } else { below }
+    term = try term.checked_mul(try Int(factor).checked_pow(parts.abs() / parts_per_power(factor)))
+  }
+
+  Ratio { top: max(above, below), bottom: min(above, below) }
+}
