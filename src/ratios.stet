@@ -1,0 +1,61 @@
+// The director's table of interval ratios, which has a line such as `M3 = 5/4` for each interval.
+import ./factors { Positive, coprime_factors }
+import ./notation { Interval, unison }
+import ./offset { Offset, Ratio }
+import ./source { Line, content_lines }
+
+// A ratio that's further than this from the piano's interval belongs to another one.
+const semitone_cents = 100.0
+
+pub type RatioTable { by_interval: Map<Interval, Offset> }
+
+data Entry { line: Line, interval: Interval, ratio: Ratio }
+
+pub fn RatioTable.parse(file: [u8]) -> RatioTable {
+  entries = content_lines(file).map(line => parse_entry(line))
+  factors = coprime_factors(entries.flat_map(entry => [entry.ratio.top, entry.ratio.bottom]))
+  var by_interval = Map.of_pairs([(unison, Offset.zero())])
+  for Entry { line, interval, ratio } in entries {
+    offset = Offset.of(ratio, interval.semitones(), factors)
+    if offset.cents().abs() > semitone_cents {
+      fail line.mistake("{ratio} is more than a semitone from the piano's {interval}")
+    }
+
+    simple = interval.simple()
+    if not by_interval.get_or_insert(simple, offset).is_same(offset) {
+      fail line.mistake(
+        if simple == unison {
+          "unisons and octaves are always pure, so {interval} can't be {ratio}"
+        } else {
+          "{interval} = {ratio} contradicts an earlier line's ratio for {simple}"
+        }
+      )
+    }
+  }
+
+  RatioTable { by_interval }
+}
+
+// How much wider the director's tuning of a simple interval is than the piano's.
+pub fn RatioTable.offset_of(self, interval: Interval) -> read Offset? { @by_interval.get(interval) }
+
+fn parse_entry(line: Line) -> Entry {
+  (name, some(value)) = line.text.cut('=')
+    else fail line.mistake("expected an interval and its ratio, such as M3 = 5/4")
+
+  interval = Interval.parse(name.trim())
+    else fail line.mistake("'{name.trim()}' isn't an interval, such as m3, M3, P5, A4 or d7")
+
+  ratio = parse_ratio(value) else fail line.mistake(
+    "'{value.trim()}' isn't a ratio, such as 5/4, of whole numbers from 1 to {Int.max_value()}"
+  )
+
+  Entry { line, interval, ratio }
+}
+
+fn parse_ratio(text: Str) -> Ratio? {
+  (top, bottom) = text.cut('/')
+  Ratio { top: try parse_term(top), bottom: try parse_term(try bottom) }
+}
+
+fn parse_term(text: Str) -> Positive? { Positive.of(try text.trim().parse_digits(10)) }
