@@ -1,0 +1,25 @@
+import ./source { Mistake }
+
+// The chord as it was understood, or the mistake in it.
+fn reading(text: Str) -> Text {
+  ratios = RatioTable.parse("m3 = 6/5\nM3 = 5/4\nP5 = 3/2\nA5 = 25/16\nm6 = 8/5")
+  chord = Chord.parse(Line { number: 1, text }, ratios) catch Mistake(e) { return e.message }
+  parts = chord.parts.map(part => if part.is_held { "~{part.note}" } else { "{part.note}" })
+  "[{chord.label}] {chord.root}: {parts.join(" ")}"
+}
+
+test reading {
+  "C"                 => "[] C: C"
+  "A ~C\t~E"          => "[] A: A ~C ~E"
+  "bar 3:2 : ~B♭ D F" => "[bar 3:2] Bb: ~Bb D F"
+  "C G E C"           => "[] C: C G E"
+  "C E ~G ~C G ~G"    => "[] C: E ~G ~C"
+  "bar 3:"            => "there are no notes after the label"
+  "C E Bb"            => "the table has no ratio for m7, from the root C up to Bb"
+  "C G# Ab"           => "G# and Ab are one key, so spell them alike"
+}
+
+test "a word that isn't a note is named" {
+  word = each("H", "E4", "E~", "~~E", "~", "#")
+  expect reading("C {word}").starts_with("'{word}' isn't a note")
+}
