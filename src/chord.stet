@@ -36,6 +36,9 @@ pub fn Chord.parse(line: Line, ratios: RatioTable) -> Chord {
   chord
 }
 
+// The note that tunes the chord, if any does.
+pub fn Chord.first_held(self) -> read Part? { @parts.first_where(part => part.is_held) }
+
 fn parse_note(line: Line, word: Str) -> Note {
   Note.parse(word.trim_prefix("~"))
     else fail line.mistake("'{word}' isn't a note, such as C, F#, Bb or a held ~G, with no octave")

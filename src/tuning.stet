@@ -1,0 +1,69 @@
+// Tunes each chord from the one before it.
+import ./chord { Chord, Part }
+import ./factors { Factor }
+import ./notation { Note, PianoKey }
+import ./offset { Offset }
+
+// How far a chord's root and each of its notes are from the piano. Notes go by their key, so that a
+// G# can be held as an Ab.
+pub data Tuning { root: Offset, pitches: Map<PianoKey, Offset> }
+
+// A note is marked as held, but the chord before doesn't have it.
+pub data NotSounding { note: Note }
+
+// Before the first chord nothing sounds, and the choir takes its root from the piano.
+pub fn Tuning.start() -> Tuning { Tuning { root: Offset.zero(), pitches: Map() } }
+
+// The part is sounding at exactly the table's ratio above `root`.
+pub spec fn Tuning.is_pure(self, part: Part, root: Offset) -> Bool {
+  @pitches.get(part.note.key()) is some(pitch) and every factor: Factor {
+    pitch.power(factor) == root.power(factor) + part.pure.power(factor)
+  }
+}
+
+fn Tuning.pitch_of(self, note: Note) -> read Offset {
+  @pitches.get(note.key()) else fail NotSounding { note }
+}
+
+// The tuning of the next chord's root at which a part that's held into it would be pure.
+fn Tuning.root_demanded_by(self, part: Part) -> Offset { @pitch_of(part.note).minus(part.pure) }
+
+pub fn Tuning.next(self, chord: Chord) -> Tuning {
+  claim fails == chord.parts.any(part => part.is_held and not @pitches.has(part.note.key()))
+
+  // A held note keeps exactly the same pitch, and every other note is pure.
+  claim if succeeds {
+    every part in chord.parts {
+      if part.is_held {
+        identical(result.pitches.get(part.note.key()), @pitches.get(part.note.key()))
+      } else {
+        result.is_pure(part, result.root)
+      }
+    }
+  }
+
+  // The first held note fixes the root. If nothing is held, the drift stays as it was.
+  claim if succeeds {
+    match chord.parts.first_where(part => part.is_held) {
+      some(first) => result.is_pure(first, result.root)
+      none => identical(result.root, @root)
+    }
+  }
+
+  // Only this chord's notes can be held into the next.
+  claim if succeeds {
+    every key, _ in result.pitches { chord.parts.any(part => part.note.key() == key) }
+  }
+
+  root = if chord.first_held() is some(part) { @root_demanded_by(part) } else { @root }
+  var pitches = Map<PianoKey, Offset>()
+  for part in chord.parts {
+    pitches[part.note.key()] = if part.is_held {
+      @pitch_of(part.note)
+    } else {
+      root.plus(part.pure)
+    }
+  }
+
+  Tuning { root, pitches }
+}
