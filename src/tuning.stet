@@ -55,7 +55,7 @@ pub fn Tuning.next(self, chord: Chord) -> Tuning {
     every key, _ in result.pitches { chord.parts.any(part => part.note.key() == key) }
   }
 
-  root = if chord.first_held() is some(part) { @root_demanded_by(part) } else { @root }
+  root = if chord.first_held() is some(part) { @root_demanded_by(part) } else { copy @root }
   var pitches = Map<PianoKey, Offset>()
   for part in chord.parts {
     pitches[part.note.key()] = if part.is_held {

@@ -1,0 +1,20 @@
+import ./factors { Positive, coprime_factors }
+import ./offset { Ratio }
+
+fn offset(top: Positive, bottom: Positive) -> Offset {
+  Offset.of(Ratio { top, bottom }, 0, coprime_factors([top, bottom]))
+}
+
+test signed {
+  offset(81, 80)          => "+21.51"
+  offset(80, 81)          => "-21.51"
+  offset(1, 1)            => "0.00"
+  offset(999999, 1000000) => "0.00"
+}
+
+test against_piano {
+  offset(81, 80)          => "21.51 cents sharp of piano tuning"
+  offset(80, 81)          => "21.51 cents flat of piano tuning"
+  offset(3, 3)            => "exactly at piano tuning"
+  offset(999999, 1000000) => "less than 0.01 cents from piano tuning"
+}
