@@ -19,3 +19,9 @@ pub fn against_piano(offset: Offset) -> Text {
   size = rounded_size(offset) else return "less than 0.01 cents from piano tuning"
   "{size} cents {if offset.cents() < 0.0 { "flat" } else { "sharp" }} of piano tuning"
 }
+
+// The size of a gap that isn't 0, such as "21.51 cents (81/80)".
+pub fn gap(offset: Offset) -> Text {
+  size = rounded_size(offset) else "less than 0.01"
+  if offset.size_as_ratio() is some(ratio) { "{size} cents ({ratio})" } else { "{size} cents" }
+}

@@ -18,3 +18,9 @@ test against_piano {
   offset(3, 3)            => "exactly at piano tuning"
   offset(999999, 1000000) => "less than 0.01 cents from piano tuning"
 }
+
+test gap {
+  offset(125, 128)                      => "41.06 cents (128/125)"
+  offset(999999, 1000000)               => "less than 0.01 cents (1000000/999999)"
+  offset(1 << 62, 1).plus(offset(4, 1)) => "76800.00 cents"
+}

@@ -2,6 +2,7 @@
 import server/scenarios { CommandResult, run_command, start_command }
 
 const just: [u8] = embed "../examples/just.ratios"
+const conflict: [u8] = embed "../examples/conflict.chords"
 const sinking: [u8] = embed "../examples/sinking.chords"
 
 fn with_tool(scene: fn()) {
@@ -42,6 +43,23 @@ test "a chord with nothing held keeps the drift" with scenarios {
          3         F     +1.96  nothing held
 
       The last root, F, is 1.96 cents sharp of piano tuning.
+      """)
+  })
+}
+
+test "a conflict is flagged, and the piece goes on from the first held note" with scenarios {
+  with_tool(() => {
+    expect run_command("just -", input: conflict) == printed("""
+      line  label  root  drift  tuned from
+         2  bar 1  C      0.00  the piano
+         3  bar 2  D     +3.91  held D      CONFLICT
+         4  bar 3  G     +1.96  held D
+         5  bar 4  C      0.00  held G
+
+      The last root, C, is exactly at piano tuning.
+
+      Held notes conflict in 1 chord:
+      line 3: held D and A disagree by 21.51 cents (81/80). D puts the root at +3.91, A at -17.60.
       """)
   })
 }

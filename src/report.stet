@@ -2,6 +2,7 @@
 import unicode
 import ./cents
 import ./chord { Chord }
+import ./conflicts { Conflict, find_conflicts }
 import ./notation { Note }
 import ./ratios { RatioTable }
 import ./source { Line, content_lines }
@@ -9,7 +10,13 @@ import ./tuning { NotSounding, Tuning }
 
 pub data NoChords {}
 
-type Trace { tuning: Tuning, last_root: Note? = none, rows: List<List<Text>> }
+type Trace {
+  tuning: Tuning,
+  last_root: Note? = none,
+  rows: List<List<Text>>,
+  flagged_chords: Int = 0,
+  conflict_lines: Text = "",
+}
 
 pub fn trace_piece(piece: [u8], ratios: RatioTable) -> Text {
   var trace = Trace {
@@ -17,33 +24,65 @@ pub fn trace_piece(piece: [u8], ratios: RatioTable) -> Text {
     rows: [["line", "label", "root", "drift", "tuned from"]],
   }
 
-  for line in content_lines(piece) { trace.sing(line, Chord.parse(line, ratios)) }
+  for line in content_lines(piece) {
+    trace.sing(line, Chord.parse(line, ratios)) catch NotSounding { note } {
+      fail line.mistake(
+        if trace.last_root is none {
+          "{note} can't be held into the first chord"
+        } else {
+          "{note} is held, but the chord before doesn't have it"
+        }
+      )
+    }
+  }
+
   trace.report()
 }
 
 fn Trace.sing(edit self, line: Line, chord: Chord) {
-  @tuning = @tuning.next(chord) catch NotSounding { note } {
-    fail line.mistake(
-      if @last_root is none {
-        "{note} can't be held into the first chord"
-      } else {
-        "{note} is held, but the chord before doesn't have it"
-      }
-    )
-  }
+  conflicts = find_conflicts(@tuning, chord)
+  @tuning = @tuning.next(chord)
 
   source = match chord.first_held() {
     some(part) => "held {part.note}"
     none => if @last_root is none { "the piano" } else { "nothing held" }
   }
 
-  @rows.push(["{line.number}", chord.label, "{chord.root}", cents.signed(@tuning.root), source])
+  var row: List<Text> = [
+    "{line.number}",
+    chord.label,
+    "{chord.root}",
+    cents.signed(@tuning.root),
+    source,
+  ]
+  if not conflicts.is_empty() {
+    row.push("CONFLICT")
+    @flagged_chords += 1
+  }
+
+  for conflict in conflicts {
+    @conflict_lines.add("line {line.number}: {describe(conflict, chord)}\n")
+  }
+
+  @rows.push(row)
   @last_root = chord.root
+}
+
+fn describe(conflict: Conflict, chord: Chord) -> Text {
+  (first, second) = (chord.parts[conflict.first.at].note, chord.parts[conflict.second.at].note)
+  "held {first} and {second} disagree by {cents.gap(conflict.gap)}. "
+    + "{first} puts the root at {cents.signed(conflict.first.root)}, "
+    + "{second} at {cents.signed(conflict.second.root)}."
 }
 
 fn Trace.report(self) -> Text {
   last_root = @last_root else fail NoChords {}
   var report = unicode.format_table(@rows, [:right, :left, :left, :right])
   report.add("\nThe last root, {last_root}, is {cents.against_piano(@tuning.root)}.\n")
+  if @flagged_chords > 0 {
+    report.add("\nHeld notes conflict in {@flagged_chords.with_noun("chord", "chords")}:\n")
+    report.add(@conflict_lines)
+  }
+
   report
 }

@@ -21,15 +21,20 @@ pub spec fn Tuning.is_pure(self, part: Part, root: Offset) -> Bool {
   }
 }
 
+// Each note that the next chord holds is sounding.
+pub spec fn Tuning.can_hold(self, chord: Chord) -> Bool {
+  every part in chord.parts { not part.is_held or @pitches.has(part.note.key()) }
+}
+
 fn Tuning.pitch_of(self, note: Note) -> read Offset {
   @pitches.get(note.key()) else fail NotSounding { note }
 }
 
 // The tuning of the next chord's root at which a part that's held into it would be pure.
-fn Tuning.root_demanded_by(self, part: Part) -> Offset { @pitch_of(part.note).minus(part.pure) }
+pub fn Tuning.root_demanded_by(self, part: Part) -> Offset { @pitch_of(part.note).minus(part.pure) }
 
 pub fn Tuning.next(self, chord: Chord) -> Tuning {
-  claim fails == chord.parts.any(part => part.is_held and not @pitches.has(part.note.key()))
+  claim succeeds == @can_hold(chord)
 
   // A held note keeps exactly the same pitch, and every other note is pure.
   claim if succeeds {

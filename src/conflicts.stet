@@ -1,0 +1,126 @@
+// Finds held notes that demand different tunings of their new chord.
+import ./chord { Chord, Part }
+import ./factors { Factor }
+import ./offset { Offset }
+import ./tuning { Tuning }
+
+// A held note's position among the chord's parts, and the root at which that note would be pure.
+pub data Demand { at: Size, root: Offset }
+
+pub data Conflict { first: Demand, second: Demand, gap: Offset }
+
+// Returns each pair of the chord's held notes that disagree. `before` is the chord before it.
+pub fn find_conflicts(before: Tuning, chord: Chord) -> List<Conflict> {
+  claim if fails { not before.can_hold(chord) }
+
+  // Every pair that disagrees is named.
+  claim if succeeds {
+    every second in 0..chord.parts.size {
+      every first in 0..second { is_covered(result, before, chord, first, second) }
+    }
+  }
+
+  // No other pair is, and each gap is exact.
+  claim if succeeds {
+    every conflict in result { is_real(conflict, before, chord) }
+  }
+
+  var conflicts = List<Conflict>()
+  for second in 0..chord.parts.size {
+    invariant every conflict in conflicts { is_real(conflict, before, chord) }
+    invariant every later in 0..second {
+      every first in 0..later { is_covered(conflicts, before, chord, first, later) }
+    }
+
+    for first in 0..second {
+      invariant every conflict in conflicts { is_real(conflict, before, chord) }
+      invariant every later in 0..second {
+        every earlier in 0..later { is_covered(conflicts, before, chord, earlier, later) }
+      }
+
+      invariant every earlier in 0..first { is_covered(conflicts, before, chord, earlier, second) }
+
+      if conflict_between(before, chord, first, second) is some(conflict) {
+        conflicts.push(conflict)
+      }
+    }
+  }
+
+  conflicts
+}
+
+fn conflict_between(before: Tuning, chord: Chord, first: Size, second: Size) -> Conflict? {
+  require first < second < chord.parts.size
+  claim if fails { not before.can_hold(chord) }
+  claim if succeeds {
+    match result {
+      some(conflict) => conflict.first.at == first
+        and conflict.second.at == second
+        and is_real(conflict, before, chord)
+      none => not disagree(before, chord.parts[first], chord.parts[second])
+    }
+  }
+
+  if not (chord.parts[first].is_held and chord.parts[second].is_held) { return none }
+  first_root = before.root_demanded_by(chord.parts[first])
+  second_root = before.root_demanded_by(chord.parts[second])
+  if first_root.is_same(second_root) { return none }
+  Conflict {
+    gap: first_root.minus(second_root),
+    first: Demand { at: first, root: first_root },
+    second: Demand { at: second, root: second_root },
+  }
+}
+
+// How much further apart two parts already sound than the new chord needs, in powers of `factor`.
+spec fn misfit(before: Tuning, first: Part, second: Part, factor: Factor) -> Int {
+  sounding = (before.pitches.get(first.note.key())?.power(factor) else 0)
+    - (before.pitches.get(second.note.key())?.power(factor) else 0)
+  sounding - (first.pure.power(factor) - second.pure.power(factor))
+}
+
+spec fn disagree(before: Tuning, first: Part, second: Part) -> Bool {
+  first.is_held
+    and second.is_held
+    and any factor: Factor { misfit(before, first, second, factor) != 0 }
+}
+
+// If the parts at these positions disagree, one of the conflicts names them.
+spec fn is_covered(
+  conflicts: [Conflict],
+  before: Tuning,
+  chord: Chord,
+  first: Int,
+  second: Int,
+) -> Bool {
+  if 0 <= first < second < chord.parts.size
+      and disagree(before, chord.parts[first], chord.parts[second]) {
+    any conflict in conflicts { conflict.first.at == first and conflict.second.at == second }
+  } else {
+    true
+  }
+}
+
+spec fn is_real(conflict: Conflict, before: Tuning, chord: Chord) -> Bool {
+  if not (conflict.first.at < conflict.second.at < chord.parts.size) { return false }
+  (first, second) = (chord.parts[conflict.first.at], chord.parts[conflict.second.at])
+  disagree(before, first, second)
+    and before.is_pure(first, conflict.first.root)
+    and before.is_pure(second, conflict.second.root)
+    and every factor: Factor {
+      conflict.gap.power(factor) == misfit(before, first, second, factor)
+    }
+}
+
+// A flag means just what a listener would hear: some note of the chord is out of tune.
+pub proof fn flagged_exactly_when_impure(
+  before: Tuning,
+  chord: Chord,
+  after: Tuning,
+  conflicts: [Conflict],
+) {
+  require before.can_hold(chord)
+  require identical(after, before.next(chord)), identical(conflicts, find_conflicts(before, chord))
+
+  claim conflicts.is_empty() == every part in chord.parts { after.is_pure(part, after.root) }
+}
