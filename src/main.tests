@@ -22,12 +22,12 @@ fn refused(exit_code: u8, message: Str) -> CommandResult {
 test "a piece of pure chords ends flat" with scenarios {
   with_tool(() => {
     expect run_command("just sinking") == printed("""
-      line  label  root   drift  tuned from
-         2  I      C       0.00  the piano
-         3  vi     A     -15.64  held C
-         4  ii     D     -17.60  held A
-         5  V      G     -19.55  held D
-         6  I      C     -21.51  held G
+      line  label  root   drift    slip  tuned from
+         2  I      C       0.00          the piano
+         3  vi     A     -15.64          held C
+         4  ii     D     -17.60          held A
+         5  V      G     -19.55          held D
+         6  I      C     -21.51  -21.51  held G
 
       The last root, C, is 21.51 cents flat of piano tuning.
       """)
@@ -37,12 +37,27 @@ test "a piece of pure chords ends flat" with scenarios {
 test "a chord with nothing held keeps the drift" with scenarios {
   with_tool(() => {
     expect run_command("just -", input: "C E G\n~G B D\nF A C") == printed("""
-      line  label  root  drift  tuned from
-         1         C      0.00  the piano
-         2         G     +1.96  held G
-         3         F     +1.96  nothing held
+      line  label  root  drift  slip  tuned from
+         1         C      0.00        the piano
+         2         G     +1.96        held G
+         3         F     +1.96        nothing held
 
       The last root, F, is 1.96 cents sharp of piano tuning.
+      """)
+  })
+}
+
+test "a slip is measured from the last chord on the same key, however it's spelled" with scenarios {
+  with_tool(() => {
+    expect run_command("just -", input: "Ab C\n~C E\n~E G#\n~G# B#\n~Ab C") == printed("""
+      line  label  root   drift    slip  tuned from
+         1         Ab      0.00          the piano
+         2         C     -13.69          held C
+         3         E     -27.37          held E
+         4         G#    -41.06  -41.06  held G#
+         5         Ab    -41.06    0.00  held Ab
+
+      The last root, Ab, is 41.06 cents flat of piano tuning.
       """)
   })
 }
@@ -50,11 +65,11 @@ test "a chord with nothing held keeps the drift" with scenarios {
 test "a conflict is flagged, and the piece goes on from the first held note" with scenarios {
   with_tool(() => {
     expect run_command("just -", input: conflict) == printed("""
-      line  label  root  drift  tuned from
-         2  bar 1  C      0.00  the piano
-         3  bar 2  D     +3.91  held D      CONFLICT
-         4  bar 3  G     +1.96  held D
-         5  bar 4  C      0.00  held G
+      line  label  root  drift  slip  tuned from
+         2  bar 1  C      0.00        the piano
+         3  bar 2  D     +3.91        held D      CONFLICT
+         4  bar 3  G     +1.96        held D
+         5  bar 4  C      0.00  0.00  held G
 
       The last root, C, is exactly at piano tuning.
 

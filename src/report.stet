@@ -3,7 +3,8 @@ import unicode
 import ./cents
 import ./chord { Chord }
 import ./conflicts { Conflict, find_conflicts }
-import ./notation { Note }
+import ./notation { Note, PianoKey }
+import ./offset { Offset }
 import ./ratios { RatioTable }
 import ./source { Line, content_lines }
 import ./tuning { NotSounding, Tuning }
@@ -13,6 +14,7 @@ pub data NoChords {}
 type Trace {
   tuning: Tuning,
   last_root: Note? = none,
+  latest_drifts: Map<PianoKey, Offset> = Map(),  // of each root so far
   rows: List<List<Text>>,
   flagged_chords: Int = 0,
   conflict_lines: Text = "",
@@ -21,7 +23,7 @@ type Trace {
 pub fn trace_piece(piece: [u8], ratios: RatioTable) -> Text {
   var trace = Trace {
     tuning: Tuning.start(),
-    rows: [["line", "label", "root", "drift", "tuned from"]],
+    rows: [["line", "label", "root", "drift", "slip", "tuned from"]],
   }
 
   for line in content_lines(piece) {
@@ -53,6 +55,7 @@ fn Trace.sing(edit self, line: Line, chord: Chord) {
     chord.label,
     "{chord.root}",
     cents.signed(@tuning.root),
+    @slip(chord.root).map(slip => cents.signed(slip)) else "",
     source,
   ]
   if not conflicts.is_empty() {
@@ -66,6 +69,13 @@ fn Trace.sing(edit self, line: Line, chord: Chord) {
 
   @rows.push(row)
   @last_root = chord.root
+  @latest_drifts[chord.root.key()] = @tuning.root
+}
+
+// How far the root has moved since the last chord on it. Part of a drift is just that pure
+// intervals aren't the piano's, and comes back by itself. A slip is pitch that was lost or gained.
+fn Trace.slip(self, root: Note) -> Offset? {
+  @tuning.root.minus(try @latest_drifts.get(root.key()))
 }
 
 fn describe(conflict: Conflict, chord: Chord) -> Text {
@@ -77,7 +87,7 @@ fn describe(conflict: Conflict, chord: Chord) -> Text {
 
 fn Trace.report(self) -> Text {
   last_root = @last_root else fail NoChords {}
-  var report = unicode.format_table(@rows, [:right, :left, :left, :right])
+  var report = unicode.format_table(@rows, [:right, :left, :left, :right, :right])
   report.add("\nThe last root, {last_root}, is {cents.against_piano(@tuning.root)}.\n")
   if @flagged_chords > 0 {
     report.add("\nHeld notes conflict in {@flagged_chords.with_noun("chord", "chords")}:\n")
