@@ -11,5 +11,5 @@ diff out piped
 
 code=0
 "$PROGRAM" "$examples/just.ratios" "$examples/sinking.chords" > /dev/full 2> err || code=$?
-cat err
 [ "$code" = 3 ]
+grep -qF 'the report is incomplete' err
