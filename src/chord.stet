@@ -1,5 +1,6 @@
 // One line of a piece, such as `bar 3: D F ~A`: an optional label, the root, and the other notes.
 // A ~ marks a note that's held from the chord before.
+import unicode
 import ./notation { Interval, Note }
 import ./offset { Offset }
 import ./ratios { RatioTable }
@@ -20,10 +21,10 @@ pub fn Chord.parse(line: Line, ratios: RatioTable) -> Chord {
     (whole, none) => ("", whole)
   }
 
-  first = notes.words().first() else fail line.mistake("there are no notes after the label")
+  first = unicode.words(notes).first() else fail line.mistake("there are no notes after the label")
   root = parse_note(line, first)
   var chord = Chord { label, root, parts: [] }
-  for word in notes.words() {
+  for word in unicode.words(notes) {
     note = parse_note(line, word)
     interval = Interval.between(root, note)
     pure = ratios.offset_of(interval) else fail line.mistake(

@@ -12,6 +12,7 @@ test reading {
   "C"                 => "[] C: C"
   "A ~C\t~E"          => "[] A: A ~C ~E"
   "bar 3:2 : ~B♭ D F" => "[bar 3:2] Bb: ~Bb D F"
+  "C\u{a0}E"          => "[] C: C E"
   "C G E C"           => "[] C: C G E"
   "C E ~G ~C G ~G"    => "[] C: E ~G ~C"
   "bar 3:"            => "there are no notes after the label"
