@@ -16,3 +16,21 @@
    told which notes they are and the gap between them.
 5. A chord whose held notes agree is never flagged.
 6. A mistake in my files is reported with its line. It's never guessed at or skipped.
+
+## Other rules
+- The first mistake stops the run, and no report is printed. A piece with no chords is a mistake.
+- A ratio that's more than a semitone from the piano's interval, such as `M3 = 4/5`, is a mistake.
+  Its terms are whole numbers from 1 to 2^63 - 1, and needn't be in lowest terms.
+- Unisons and octaves are always pure, and needn't be listed. An interval's number goes up to 15, and
+  `M9 = 9/4` means the same as `M2 = 9/8`. An interval may be listed twice only if both lines agree.
+- An interval that's missing from the table is never worked out from its inversion or its other
+  spelling.
+- The root is one of the chord's notes, so it can be held into the next chord.
+- A note that's written twice in a chord is one note, held if either has a `~`. Two spellings of one
+  key in a chord, such as G# and Ab, are a mistake.
+- A note has at most two sharps or flats, which may also be written ♯ and ♭.
+- A label runs to the line's last colon, and has no effect on the tuning.
+- Slips go by the piano's key, so a chord on G# is compared with an earlier one on Ab.
+- Each pair of held notes that disagree gets its own line. The gap's ratio is left out if a term is
+  above 2^63 - 1, and a gap that would round to 0.00 is shown as "less than 0.01 cents".
+- Files are UTF-8, and their lines end with LF or CR LF.
