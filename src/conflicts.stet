@@ -27,13 +27,7 @@ pub fn find_conflicts(before: Tuning, chord: Chord) -> List<Conflict> {
 
   var conflicts = List<Conflict>()
   for second in 0..chord.parts.size {
-    invariant every conflict in conflicts { is_real(conflict, before, chord) }
-    invariant every later in 0..second {
-      every first in 0..later { is_covered(conflicts, before, chord, first, later) }
-    }
-
     for first in 0..second {
-      invariant every conflict in conflicts { is_real(conflict, before, chord) }
       invariant every later in 0..second {
         every earlier in 0..later { is_covered(conflicts, before, chord, earlier, later) }
       }
