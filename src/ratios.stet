@@ -1,11 +1,9 @@
 // The director's table of interval ratios, which has a line such as `M3 = 5/4` for each interval.
+import big { Nat }
 import ./factors { Positive, coprime_factors }
 import ./notation { Interval, unison }
 import ./offset { Offset, Ratio }
 import ./source { Line, content_lines }
-
-// A ratio that's further than this from the piano's interval belongs to another one.
-const semitone_cents = 100.0
 
 pub type RatioTable { by_interval: Map<Interval, Offset> }
 
@@ -16,11 +14,11 @@ pub fn RatioTable.parse(file: [u8]) -> RatioTable {
   factors = coprime_factors(entries.flat_map(entry => [entry.ratio.top, entry.ratio.bottom]))
   var by_interval = Map.of_pairs([(unison, Offset.zero())])
   for Entry { line, interval, ratio } in entries {
-    offset = Offset.of(ratio, interval.semitones(), factors)
-    if offset.cents().abs() > semitone_cents {
+    if not is_within_a_semitone(ratio, interval.semitones()) {
       fail line.mistake("{ratio} is more than a semitone from the piano's {interval}")
     }
 
+    offset = Offset.of(ratio, interval.semitones(), factors)
     simple = interval.simple()
     if not by_interval.get_or_insert(simple, offset).is_same(offset) {
       fail line.mistake(
@@ -38,6 +36,14 @@ pub fn RatioTable.parse(file: [u8]) -> RatioTable {
 
 // How much wider the director's tuning of a simple interval is than the piano's.
 pub fn RatioTable.offset_of(self, interval: Interval) -> read Offset? { @by_interval.get(interval) }
+
+// A ratio that's further than a semitone from the piano's interval belongs to another one. Cents
+// are too coarse to tell at the edge, so this compares twelfth powers, in which a semitone is 2/1.
+fn is_within_a_semitone(ratio: Ratio, semitones: Int) -> Bool {
+  sung = Nat.from_u64(u64(ratio.top)).pow(12).shl(max(-semitones, 0))
+  piano = Nat.from_u64(u64(ratio.bottom)).pow(12).shl(max(semitones, 0))
+  sung.compare(piano.shl(1)) <= 0 and piano.compare(sung.shl(1)) <= 0
+}
 
 fn parse_entry(line: Line) -> Entry {
   (name, some(value)) = line.text.cut('=')

@@ -36,3 +36,44 @@ test "a ratio is two whole numbers above 0" {
   ratio = each("", "5", "1.25", "5/0", "0/4", "-5/-4", "5/4/3", "9223372036854775808/4")
   expect mistake_in("M3 = {ratio}").starts_with("1: '{ratio}' isn't a ratio")
 }
+
+fn is_too_far(line: Str) -> Bool {
+  mistake = mistake_in(line)
+  expect mistake == "none" or mistake.contains("is more than a semitone from")
+  mistake != "none"
+}
+
+test is_too_far {
+  "m2 = 1/1"                   => false  // This is exactly a semitone narrow.
+  "m2 = 7/7"                   => false
+  "m2 = 999/1000"              => true
+  "M7 = 2/1"                   => false  // This is exactly a semitone wide.
+  "M7 = 2001/1000"             => true
+  "M14 = 4/1"                  => false
+  "d1 = 1/1"                   => false
+  "d2 = 17/18"                 => false  // -98.95 cents
+  "d2 = 16/17"                 => true   // -104.96 cents
+  "d2 = 18/17"                 => false
+  "d2 = 17/16"                 => true
+  "M3 = 9223372036854775807/1" => true
+  "M3 = 1/9223372036854775807" => true
+}
+
+// The tops are the least and the greatest that are within a semitone, over a bottom of 10^18. They
+// were worked out with 60 digits, and a float can't tell them from their neighbors.
+test "the last ratio within a semitone is taken, and the next is refused" {
+  (name, least, greatest) = each(
+    ("m2", 1000000000000000000, 1122462048309372981),
+    ("M3", 1189207115002721067, 1334839854170034364),
+    ("P5", 1414213562373095049, 1587401051968199474),
+    ("M7", 1781797436280678610, 2000000000000000000),
+    ("M9", 2118926188718590530, 2378414230005442133),
+    ("dd1", 840896415253714544, 943874312681693496),
+  )
+
+  bottom = 1_000_000_000_000_000_000
+  expect is_too_far("{name} = {least - 1}/{bottom}")
+  expect not is_too_far("{name} = {least}/{bottom}")
+  expect not is_too_far("{name} = {greatest}/{bottom}")
+  expect is_too_far("{name} = {greatest + 1}/{bottom}")
+}
