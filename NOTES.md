@@ -18,7 +18,8 @@
 6. A mistake in my files is reported with its line. It's never guessed at or skipped.
 
 ## Other rules
-- The first mistake stops the run, and no report is printed. A piece with no chords is a mistake.
+- The first mistake stops the run, and no report is printed. That's the one on the earliest line,
+  and the ratios are read before the piece. A piece with no chords is a mistake.
 - A ratio that's more than a semitone from the piano's interval, such as `M3 = 4/5`, is a mistake.
   Its terms are whole numbers from 1 to 2^63 - 1, and needn't be in lowest terms.
 - Unisons and octaves are always pure, and needn't be listed. An interval's number goes up to 15, and

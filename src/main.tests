@@ -92,6 +92,25 @@ test "a mistake is reported with its file and line, and nothing else is printed"
   })
 }
 
+test "of several mistakes, the one on the earliest line is reported" with scenarios {
+  with_tool(() => {
+    scenarios.write_file("typos", "M3 = 4/5\nP5 3/2\nm3 = 6/5\rM6 = 5/3")
+    expect run_command("typos sinking")
+      == refused(1, "typos:1: 4/5 is more than a semitone from the piano's M3")
+    expect run_command("just -", input: concat(["C E G\n~D F\n", [0xff]]))
+      == refused(1, "standard input:2: D is held, but the chord before doesn't have it")
+  })
+}
+
+test "a line that can't be read is never skipped" with scenarios {
+  with_tool(() => {
+    scenarios.write_file("latin", concat(["M3 = 5/4\n", [0xff]]))
+    expect run_command("latin sinking") == refused(1, "latin:2: this isn't UTF-8 text")
+    expect run_command("just -", input: concat(["C E G\n", [0xff]]))
+      == refused(1, "standard input:2: this isn't UTF-8 text")
+  })
+}
+
 test "files that can't be read, and the command line" with scenarios {
   with_tool(() => {
     expect run_command(each("just x", "x sinking")) == refused(2, "\"x\": no such file or folder")

@@ -3,14 +3,30 @@ import big { Nat }
 import ./factors { Positive, coprime_factors }
 import ./notation { Interval, unison }
 import ./offset { Offset, Ratio }
-import ./source { Line, content_lines }
+import ./source { Line, Mistake, Source }
 
 pub type RatioTable { by_interval: Map<Interval, Offset> }
 
 data Entry { line: Line, interval: Interval, ratio: Ratio }
 
 pub fn RatioTable.parse(file: [u8]) -> RatioTable {
-  entries = content_lines(file).map(line => parse_entry(line))
+  (entries, unreadable) = read_entries(Source.of(file))
+  ratios = RatioTable.of(entries)
+  if unreadable is some(mistake) { fail mistake }
+  ratios
+}
+
+// Returns the entries above the first line that isn't one, and the mistake in that line.
+fn read_entries(source: Source) -> (List<Entry>, Mistake?) {
+  var entries = List<Entry>()
+  for line in source.lines {
+    entries.push(parse_entry(line) catch mistake { return (entries, mistake) })
+  }
+
+  (entries, source.unreadable)
+}
+
+fn RatioTable.of(entries: [Entry]) -> RatioTable {
   factors = coprime_factors(entries.flat_map(entry => [entry.ratio.top, entry.ratio.bottom]))
   var by_interval = Map.of_pairs([(unison, Offset.zero())])
   for Entry { line, interval, ratio } in entries {

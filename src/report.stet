@@ -6,7 +6,7 @@ import ./conflicts { Conflict, find_conflicts }
 import ./notation { Note, PianoKey }
 import ./offset { Offset }
 import ./ratios { RatioTable }
-import ./source { Line, content_lines }
+import ./source { Line, Source }
 import ./tuning { NotSounding, Tuning }
 
 pub data NoChords {}
@@ -26,7 +26,8 @@ pub fn trace_piece(piece: [u8], ratios: RatioTable) -> Text {
     rows: [["line", "label", "root", "drift", "slip", "tuned from"]],
   }
 
-  for line in content_lines(piece) {
+  source = Source.of(piece)
+  for line in source.lines {
     trace.sing(line, Chord.parse(line, ratios)) catch NotSounding { note } {
       fail line.mistake(
         if trace.last_root is none {
@@ -38,6 +39,7 @@ pub fn trace_piece(piece: [u8], ratios: RatioTable) -> Text {
     }
   }
 
+  if source.unreadable is some(mistake) { fail mistake }
   trace.report()
 }
 

@@ -7,32 +7,38 @@ pub data Mistake { line: Int, message: Text }
 
 pub fn Line.mistake(self, take message: Text) -> Mistake { Mistake { line: @number, message } }
 
-// Returns the lines that have more than space and a comment.
-pub fn content_lines(file: [u8]) -> List<Line> {
+// The lines that have more than space and a comment, up to the first that can't be read. Its
+// mistake is kept for last, since one of the lines above it may have a mistake too.
+pub data Source { lines: List<Line>, unreadable: Mistake? }
+
+pub fn Source.of(file: [u8]) -> Source {
   var lines = List<Line>(), number = 0
   for bytes in (file.strip_prefix("\u{feff}") else file).split('\n') {
     number += 1
-
-    // Taken as a space, a lone CR would run several chords together.
-    if bytes.trim().has('\r') {
-      fail Mistake { line: number, message: "lines have to end with LF or CR LF, and not CR alone" }
-    }
-
-    (content, _) = bytes.cut_bytes("//")
-    text = content.trim().utf8()
-      else fail Mistake { line: number, message: "this isn't UTF-8 text" }
+    text = content_of(number, bytes) catch mistake { return Source { lines, unreadable: mistake } }
     if not text.is_empty() { lines.push(Line { number, text }) }
   }
 
-  lines
+  Source { lines, unreadable: none }
+}
+
+fn content_of(line: Int, bytes: [u8]) -> Str {
+  // Taken as a space, a lone CR would run several chords together.
+  if bytes.trim().has('\r') {
+    fail Mistake { line, message: "lines have to end with LF or CR LF, and not CR alone" }
+  }
+
+  (content, _) = bytes.cut_bytes("//")
+  content.trim().utf8() else fail Mistake { line, message: "this isn't UTF-8 text" }
 }
 
 test "comments and blank lines are left out, but counted" {
-  expect content_lines("\u{feff}// title\r\n\r\n C E // tonic\r\nG")
-    == [Line { number: 3, text: "C E" }, Line { number: 4, text: "G" }]
+  source = Source.of("\u{feff}// title\r\n\r\n C E // tonic\r\nG")
+  expect source.lines == [Line { number: 3, text: "C E" }, Line { number: 4, text: "G" }]
+  expect source.unreadable is none
 }
 
 test "a line that can't be read is a mistake" {
-  expect content_lines(['C', '\n', 0xff]) fails Mistake { line: 2, .. }
-  expect content_lines("// title\rC E\rG B\r") fails Mistake { line: 1, .. }
+  expect Source.of(['C', '\n', 0xff]).unreadable is some(Mistake { line: 2, .. })
+  expect Source.of("// title\rC E\rG B\r").unreadable is some(Mistake { line: 1, .. })
 }
