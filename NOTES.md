@@ -34,4 +34,5 @@
 - Slips go by the piano's key, so a chord on G# is compared with an earlier one on Ab.
 - Each pair of held notes that disagree gets its own line. The gap's ratio is left out if a term is
   above 2^63 - 1, and a gap that would round to 0.00 is shown as "less than 0.01 cents".
-- Files are UTF-8, and their lines end with LF or CR LF.
+- Files are UTF-8, though a comment needn't be. Their lines end with LF or CR LF, and any other line
+  break within a line, such as a lone CR or U+2028, is a mistake.

@@ -1,4 +1,8 @@
 // What the ratio table and the piece have in common: lines, comments and mistakes.
+import unicode
+
+// Some editors break lines with these: a vertical tab, a form feed, and three of Unicode's.
+const other_line_breaks: List<Text> = ["\u{b}", "\u{c}", "\u{85}", "\u{2028}", "\u{2029}"]
 
 // `text` has no comment, and no space around it.
 pub data Line { number: Int, text: Str }
@@ -23,13 +27,18 @@ pub fn Source.of(file: [u8]) -> Source {
 }
 
 fn content_of(line: Int, bytes: [u8]) -> Str {
-  // Taken as a space, a lone CR would run several chords together.
-  if bytes.trim().has('\r') {
+  // Taken as a space, a line break would run several chords together, or hide them in a comment.
+  line_bytes = bytes.trim()
+  if line_bytes.has('\r') {
     fail Mistake { line, message: "lines have to end with LF or CR LF, and not CR alone" }
   }
 
-  (content, _) = bytes.cut_bytes("//")
-  content.trim().utf8() else fail Mistake { line, message: "this isn't UTF-8 text" }
+  if other_line_breaks.any(line_break => line_bytes.contains(line_break)) {
+    fail Mistake { line, message: "lines have to end with LF or CR LF, and not another line break" }
+  }
+
+  (content, _) = line_bytes.cut_bytes("//")
+  unicode.trim(content.utf8() else fail Mistake { line, message: "this isn't UTF-8 text" })
 }
 
 test "comments and blank lines are left out, but counted" {
@@ -41,4 +50,14 @@ test "comments and blank lines are left out, but counted" {
 test "a line that can't be read is a mistake" {
   expect Source.of(['C', '\n', 0xff]).unreadable is some(Mistake { line: 2, .. })
   expect Source.of("// title\rC E\rG B\r").unreadable is some(Mistake { line: 1, .. })
+}
+
+test "no other line break joins two lines into one" {
+  line_break = each("\u{b}", "\u{c}", "\u{85}", "\u{2028}", "\u{2029}")
+  first = each("C E G", "// title")
+  expect Source.of("\n{first}{line_break}G B D").unreadable is some(Mistake { line: 2, .. })
+}
+
+test "a line of no-break spaces is blank" {
+  expect Source.of("\u{a0}\n\u{a0} // rest\nC").lines == [Line { number: 3, text: "C" }]
 }
