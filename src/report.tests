@@ -1,154 +1,100 @@
-// Compares whole reports with a slow model, which multiplies fractions of any size. It shares no
-// code with the program, and finds its notes and intervals on the line of fifths.
-import big { Nat }
+// Compares whole reports with the model's.
+import arrays
+import ./model { Bend, ChordTypo, ModelPiece, ModelRatio, TableTypo }
+import ./source { Mistake }
 
-const note_names = ["Ab", "Eb", "Bb", "F", "C", "G", "D", "A", "E", "B", "F#", "C#", "G#"]
+// Each table gets many pieces, since few of them have the rarer kinds of gap and ending.
+type Pieces = [ModelPiece; 25]
 
-// From twelve fifths down to twelve fifths up.
-const interval_names = [
-  "d2", "d6", "d3", "d7", "d4", "d8", "d5", "m2", "m6", "m3", "m7", "P4", "P1",
-  "P5", "M2", "M6", "M3", "M7", "A4", "A1", "A5", "A2", "A6", "A3", "A7",
-]
-
-type Fifths = Int where 0 <= it <= 12  // A note's position in `note_names`.
-type Commas = Int where -1 <= it <= 1
-
-// How an interval is bent from its chain of pure fifths, by 81/80 and by 64/63.
-data Bend { syntonic: Commas, septimal: Commas }
-
-// A note that isn't sounding is never held, whatever `holds` says.
-data Voice { note: Fifths, holds: Bool }
-data ModelChord { root: Voice, others: List<Voice> }
-type ModelPiece = List<ModelChord> where 1 <= it.size <= 12
-
-// A frequency as a fraction, and how many semitones the piano has in its place.
-data Sound { top: Nat, bottom: Nat, semitones: Int }
-
-fn sound(top: u64, bottom: u64, semitones: Int) -> Sound {
-  Sound { top: Nat.from_u64(top), bottom: Nat.from_u64(bottom), semitones }
+fn table_file(table: Map<Int, ModelRatio>) -> Text {
+  table.map((_, ratio) => ratio.line()).join("\n")
 }
 
-fn Sound.times(self, step: Sound, count: Int = 1) -> Sound {
-  (up, down) = if count < 0 { (step.bottom, step.top) } else { (step.top, step.bottom) }
-  (top, bottom) = (@top.mul(up.pow(count.abs())), @bottom.mul(down.pow(count.abs())))
-  common = top.gcd(bottom)
-  Sound {
-    top: top.div_rem(common)?.quotient else panic("no term is 0"),
-    bottom: bottom.div_rem(common)?.quotient else panic("no term is 0"),
-    semitones: @semitones + step.semitones * count,
+fn piece_file(chords: [model.Written]) -> List<u8> {
+  chords.flat_map(chord => chord.lines(chord.notes()))
+}
+
+fn check_reports(bends: [Bend; 69], pieces: Pieces) {
+  table = model.ratio_table(bends)
+  ratios = RatioTable.parse(table_file(table))
+  for piece in pieces {
+    chords = model.write_out(piece)
+    expect trace_piece(piece_file(chords), ratios) == model.report(table, chords)
   }
 }
 
-fn Sound.in_first_octave(self) -> Sound { @times(sound(2, 1, 12), -@semitones.floor_div(12)) }
-
-fn Sound.over(self, other: Sound) -> Sound { @times(other, -1).in_first_octave() }
-
-fn Sound.cents(self) -> F64 {
-  ratio = @top.to_integer().divide_to_float(@bottom.to_integer()) else panic("it's near 1")
-  1200.0 * ratio.log2() - 100.0 * F64(@semitones)
+test "the report matches a model with exact fractions" (bends: [Bend; 69], pieces: Pieces) {
+  check_reports(bends, pieces)
 }
 
-fn Sound.drift(self) -> Text {
-  text = @cents().to_fixed(2)
-  if text.trim_prefix("-") == "0.00" { "0.00" } else if @cents() > 0.0 { "+{text}" } else { text }
+// With no bends by commas, held notes often agree exactly, or miss by very little.
+test "so it does with large terms alone" (bends: [Bend; 69], pieces: Pieces) {
+  check_reports(arrays.map(bends, bend => Bend { ..bend, syntonic: 0, septimal: 0 }), pieces)
 }
 
-fn model_interval(bends: [Bend], fifths: Int) -> Sound {
-  if fifths == 0 { return sound(1, 1, 0) }
-  bend = bends[fifths + 12]
-  chain = sound(1, 1, 0).times(sound(3, 2, 7), fifths).in_first_octave()
-  pure = chain.times(sound(81, 80, 0), bend.syntonic).times(sound(64, 63, 0), bend.septimal)
-  if fifths == 12 { pure.times(sound(2, 1, 12)) } else { pure }  // An A7 spans a whole octave.
+test "so it does with small terms" (bends: [Bend; 69], pieces: Pieces) {
+  check_reports(arrays.map(bends, bend => Bend { ..bend, terms: :lowest }), pieces)
 }
 
-fn gap_text(first: Sound, second: Sound) -> Text {
-  gap = if first.cents() > second.cents() { first.over(second) } else { second.over(first) }
-  ratio = if gap.top.bit_length() < 64 { " ({gap.top}/{gap.bottom})" } else { "" }
-  "{gap.cents().to_fixed(2)} cents{ratio}"
+// The report, or the mistake with its line.
+fn outcome(table: [u8], piece: [u8]) -> Text {
+  trace_piece(piece, RatioTable.parse(table)) catch Mistake(e) { "{e.line}: {e.message}" }
 }
 
-// Returns the piece as it's written, and its report.
-fn model_report(bends: [Bend], chords: [ModelChord]) -> (Text, Text) {
-  var piece = "", rows = "line label root drift slip tuned from\n", conflicts = "", flagged = 0
-  var root = sound(1, 1, 0), sounding = Map<Int, Sound>(), roots = Map<Int, Sound>()
-  for index, chord in chords {
-    var voices = List<Voice>()
-    for voice in [chord.root] + chord.others {
-      if voices.any(other => other.note % 12 == voice.note % 12) { continue }
-      voices.push(Voice { ..voice, holds: voice.holds and sounding.has(voice.note % 12) })
+type TablePlace = Int where -34 <= it <= 34
+
+test "the earliest mistake in a table is reported" (
+  bends: [Bend; 69],
+  typos: [(TablePlace, TableTypo); 3],
+) {
+  var lines = List<Text>(), mistakes = List<Text>()
+  for fifths, ratio in model.ratio_table(bends) {
+    lines.push(ratio.line())
+    for (_, typo) in typos.filter(((place, _)) => place == fifths) {
+      (line, message) = model.spoil_ratio(fifths, ratio, typo)
+      lines.push(line)
+      mistakes.push("{lines.size}: {message}")
     }
-
-    piece += voices.map(v => "{if v.holds { "~" } else { "" }}{note_names[v.note]}").join(" ")
-      + "\n"
-    demands = voices
-      .filter(voice => voice.holds)
-      .map(
-        voice => (
-          note_names[voice.note],
-          sounding[voice.note % 12].over(model_interval(bends, voice.note - chord.root.note)),
-        )
-      )
-
-    var source = if index == 0 { "the piano" } else { "nothing held" }, flag = ""
-    if demands.first() is some((name, demanded)) {
-      root = demanded
-      source = "held {name}"
-    }
-
-    for at, (second_name, second) in demands {
-      for (first_name, first) in demands[..at] {
-        if first == second { continue }
-        flag = "CONFLICT"
-        conflicts += "line {index + 1}: held {first_name} and {second_name} disagree by "
-          + "{gap_text(first, second)}. {first_name} puts the root at {first.drift()}, "
-          + "{second_name} at {second.drift()}.\n"
-      }
-    }
-
-    slip = roots.get(chord.root.note % 12).map(earlier => root.over(earlier).drift()) else ""
-    rows += "{index + 1} {note_names[chord.root.note]} {root.drift()} {slip} {source} {flag}\n"
-    if flag != "" { flagged += 1 }
-    roots[chord.root.note % 12] = root
-    sounding = Map.of(
-      voices,
-      voice => (
-        voice.note % 12,
-        if voice.holds {
-          sounding[voice.note % 12]
-        } else {
-          root.times(model_interval(bends, voice.note - chord.root.note))
-        },
-      ),
-    )
   }
 
-  ending = if root.top == root.bottom and root.semitones == 0 {
-    "exactly at"
-  } else if root.drift() == "0.00" {
-    "less than 0.01 cents from"
+  expect outcome(lines.join("\n"), "C") == mistakes[0]
+}
+
+test "the earliest mistake in a piece is reported" (
+  bends: [Bend; 69],
+  piece: ModelPiece,
+  typos: [(u8, ChordTypo); 2],
+) {
+  (table, chords) = (model.ratio_table(bends), model.write_out(piece))
+  var file = List<u8>(), mistakes = List<Text>()
+  for at, chord in chords {
+    typo = typos.first_where(((place, _)) => Int(place) % chords.size == at)
+    if typo is some((_, kind)) and model.spoil_chord(chords, at, kind) is some((notes, message)) {
+      file.append(chord.lines(notes))
+      mistakes.push("{chord.line}: {message}")
+    } else {
+      file.append(chord.lines(chord.notes()))
+    }
+  }
+
+  expect outcome(table_file(table), file) == (mistakes.first() else model.report(table, chords))
+}
+
+test "a missing interval is never worked out from the others" (
+  bends: [Bend; 69],
+  piece: ModelPiece,
+  pick: u8,
+) {
+  var table = model.ratio_table(bends)
+  chords = model.write_out(piece)
+  used = chords.flat_map(chord => chord.words.map(word => word.note - chord.words[0].note))
+  missing = used[Int(pick) % used.size]
+  expected = if missing == 0 {
+    model.report(table, chords)
   } else {
-    "{root.drift()[1..]} cents {if root.cents() < 0.0 { "flat" } else { "sharp" }} of"
+    model.first_use(chords, missing) else panic("it's used")
   }
 
-  rows += "\nThe last root, {note_names[chords[chords.size - 1].root.note]}, is {ending} piano tuning.\n"
-  if flagged > 0 {
-    rows += "\nHeld notes conflict in {flagged} chord{if flagged > 1 { "s" } else { "" }}:\n{conflicts}"
-  }
-
-  (piece, rows)
-}
-
-fn without_padding(report: Str) -> List<Text> {
-  report.lines().map(line => line.words().list().join(" "))
-}
-
-test "the report matches a model with exact fractions" (bends: [Bend; 25], chords: ModelPiece) {
-  var table = ""
-  for at, name in interval_names {
-    interval = model_interval(bends, at - 12)
-    table += "{name} = {interval.top}/{interval.bottom}\n"
-  }
-
-  (piece, expected) = model_report(bends, chords)
-  expect without_padding(trace_piece(piece, RatioTable.parse(table))) == without_padding(expected)
+  table.retain((fifths, _) => fifths != missing)
+  expect outcome(table_file(table), piece_file(chords)) == expected
 }

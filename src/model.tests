@@ -1,0 +1,368 @@
+// A slow model of the program, which multiplies fractions of any size. It shares no code with the
+// program, and finds its notes and intervals on the line of fifths.
+import big { Nat }
+
+// Notes and intervals.
+
+pub type Fifths = Int where 0 <= it <= 34  // A note's place on the line, from Fbb to B##.
+
+pub fn note_name(note: Int) -> Text {
+  ["F", "C", "G", "D", "A", "E", "B"][note % 7] + ["bb", "b", "", "#", "##"][note / 7]
+}
+
+// The name of the interval that's so many fifths up, and then `octaves` wider than a simple one.
+pub fn interval_name(fifths: Int, octaves: Int = 0) -> Text {
+  quality = match fifths {
+    -1..=1 => "P"
+    2..=5 => "M"
+    -5..=-2 => "m"
+    else => (if fifths > 0 { "A" } else { "d" }).repeat((fifths.abs() + 1) / 7)
+  }
+
+  "{quality}{(4 * fifths).floor_mod(7) + 7 * octaves + 1}"
+}
+
+// A frequency as a fraction, and how many semitones the piano has in its place.
+data Sound { top: Nat, bottom: Nat, semitones: Int }
+
+fn sound(top: u64, bottom: u64, semitones: Int) -> Sound {
+  Sound { top: Nat.from_u64(top), bottom: Nat.from_u64(bottom), semitones }
+}
+
+fn Sound.times(self, step: Sound, count: Int = 1) -> Sound {
+  (up, down) = if count < 0 { (step.bottom, step.top) } else { (step.top, step.bottom) }
+  (top, bottom) = (@top.mul(up.pow(count.abs())), @bottom.mul(down.pow(count.abs())))
+  common = top.gcd(bottom)
+  Sound {
+    top: top.div_rem(common)?.quotient else panic("no term is 0"),
+    bottom: bottom.div_rem(common)?.quotient else panic("no term is 0"),
+    semitones: @semitones + step.semitones * count,
+  }
+}
+
+fn Sound.in_first_octave(self) -> Sound { @times(sound(2, 1, 12), -@semitones.floor_div(12)) }
+
+fn Sound.over(self, other: Sound) -> Sound { @times(other, -1).in_first_octave() }
+
+fn Sound.cents(self) -> F64 {
+  ratio = @top.to_integer().divide_to_float(@bottom.to_integer()) else panic("it's near 1")
+  1200.0 * ratio.log2() - 100.0 * F64(@semitones)
+}
+
+fn Sound.drift(self) -> Text {
+  text = @cents().to_fixed(2)
+  if text.trim_prefix("-") == "0.00" { "0.00" } else if @cents() > 0.0 { "+{text}" } else { text }
+}
+
+// The table.
+
+type Commas = Int where -1 <= it <= 1
+
+pub type Terms =
+  | lowest
+  | scaled   // as large as they can be, for the same ratio
+  | nudged   // the same, with 1 taken from the top, which no float can tell
+  | sharper  // times a ratio of large numbers, which another interval may cancel
+  | flatter  // divided by that ratio
+  | tangled  // times a ratio whose terms have large divisors in common with that one's
+
+// How an interval is bent from its chain of pure fifths, by 81/80 and by 64/63, and written.
+pub data Bend { syntonic: Commas, septimal: Commas, terms: Terms, is_compound: Bool }
+
+// `name` is how the table spells the interval.
+pub data ModelRatio { name: Text, octaves: Int, top: Int, bottom: Int, semitones: Int }
+
+// Returns the ratio of each interval between two notes, by its number of fifths.
+pub fn ratio_table(bends: [Bend; 69]) -> Map<Int, ModelRatio> {
+  var table = Map<Int, ModelRatio>()
+  for at, bend in bends { table[at - 34] = bent_ratio(at - 34, bend) }
+  table
+}
+
+fn bent_ratio(fifths: Int, bend: Bend) -> ModelRatio {
+  octaves = if bend.is_compound { 1 } else { 0 }
+  semitones = 7 * fifths - 12 * (4 * fifths).floor_div(7) + 12 * octaves
+
+  // A longer chain would stray by more than a semitone.
+  var pure =
+    sound(1, 1, 0).times(sound(3, 2, 7), if fifths.abs() > 12 { fifths % 12 } else { fifths })
+  pure = pure.times(sound(2, 1, 12), (semitones - pure.semitones) / 12)
+  if fifths != 0 {
+    pure = pure.times(sound(81, 80, 0), bend.syntonic).times(sound(64, 63, 0), bend.septimal)
+    pure = match bend.terms {
+      :sharper => pure.times(sound(10007 * 10009 + 2, 10007 * 10009, 0))
+      :flatter => pure.times(sound(10007 * 10009 + 2, 10007 * 10009, 0), -1)
+      :tangled => pure.times(sound(10007 * 10039, 10009 * 10037, 0))
+      :lowest | :scaled | :nudged => pure
+    }
+  }
+
+  (top, bottom) = (term(pure.top), term(pure.bottom))
+  scale = if bend.terms is :scaled | :nudged { Int.max_value() / max(top, bottom) } else { 1 }
+  nudge = if bend.terms is :nudged and fifths != 0 { 1 } else { 0 }
+  ModelRatio {
+    name: interval_name(fifths, octaves),
+    octaves,
+    top: top * scale - nudge,
+    bottom: bottom * scale,
+    semitones,
+  }
+}
+
+fn term(number: Nat) -> Int {
+  number.to_integer().to_int() else panic("the bends are small")
+}
+
+fn ModelRatio.sound(self) -> Sound { sound(u64(@top), u64(@bottom), @semitones) }
+
+pub fn ModelRatio.line(self) -> Text { "{@name} = {@top}/{@bottom}" }
+
+// The piece.
+
+// A `pick` chooses among whatever is possible, so that most chords hold or double some notes.
+type Voice = fresh(Fifths) | held(pick: u8, spelling: u8) | doubled(pick: u8, holds: Bool)
+
+table Label | written: Str | shown: Str {
+  missing   | ""           | ""
+  empty     | ":"          | ""
+  bar       | "bar 12: "   | "bar 12"
+  beat      | " 3:2 :"     | "3:2"
+  notes     | "~Ré G: "    | "~Ré G"
+}
+
+table Comment | written: Str {
+  missing     | ""
+  plain       | " // softly"
+  chord       | "//bar 2: ~F# A // or B"
+}
+
+table Gap  | written: Str {
+  space    | " "
+  tab      | " \t"
+  no_break | "\u{a0}"
+}
+
+data ModelChord {
+  root: Voice,
+  others: List<Voice>,
+  label: Label,
+  comment: Comment,
+  line_above: Comment?,
+  gap: Gap,
+  has_music_signs: Bool,
+  ends_with_cr: Bool,
+}
+
+pub type ModelPiece = List<ModelChord> where 1 <= it.size <= 12
+
+pub data Word { note: Int, holds: Bool }
+
+// A chord on its line, with a word for each note as it's written.
+pub data Written { line: Int, words: List<Word>, style: ModelChord }
+
+// Settles each pick, so that the piece has no mistakes.
+pub fn write_out(piece: ModelPiece) -> List<Written> {
+  var chords = List<Written>(), before = List<Word>(), line = 0
+  for style in piece {
+    var words = List<Word>()
+    for voice in [style.root] + style.others {
+      word = choose_word(voice, before, words)
+      spelled = words.first_where(other => other.note % 12 == word.note % 12)?.note else word.note
+      words.push(Word { ..word, note: spelled })
+    }
+
+    line += if style.line_above is none { 1 } else { 2 }
+    chords.push(Written { line, words, style })
+    before = words
+  }
+
+  chords
+}
+
+fn choose_word(voice: Voice, before: [Word], so_far: [Word]) -> Word {
+  match voice {
+    :fresh(note) => Word { note, holds: false }
+    :held(pick, spelling) if not before.is_empty() => {
+      key = before[Int(pick) % before.size].note % 12
+      spellings = [key, key + 12, key + 24].filter(note => note <= 34)
+      Word { note: spellings[Int(spelling) % spellings.size], holds: true }
+    }
+    :doubled(pick, holds) if not so_far.is_empty() => {
+      note = so_far[Int(pick) % so_far.size].note
+      Word { note, holds: holds and before.any(word => word.note % 12 == note % 12) }
+    }
+    :held(pick, _) | :doubled(pick, _) => Word { note: Int(pick) % 35, holds: false }
+  }
+}
+
+pub fn Written.notes(self) -> Text {
+  notes = @words
+    .map(word => (if word.holds { "~" } else { "" }) + note_name(word.note))
+    .join(@style.gap.written)
+  if @style.has_music_signs { notes.replace("b", "♭").replace("#", "♯") } else { notes }
+}
+
+// The chord's line with these notes on it, and any line above it that has no chord.
+pub fn Written.lines(self, notes: [u8]) -> List<u8> {
+  end = if @style.ends_with_cr { "\r\n" } else { "\n" }
+  above = if @style.line_above is some(comment) { comment.written + end } else { "" }
+  concat([above, @style.label.written, notes, @style.comment.written, end])
+}
+
+// The report.
+
+pub fn report(table: Map<Int, ModelRatio>, chords: [Written]) -> Text {
+  var rows: List<List<Text>> = [["line", "label", "root", "drift", "slip", "tuned from", ""]]
+  var conflicts = "", flagged = 0
+  var root = sound(1, 1, 0), sounding = Map<Int, Sound>(), roots = Map<Int, Sound>()
+  for index, chord in chords {
+    root_note = chord.words[0].note
+    var held = List<Int>()
+    for word in chord.words {
+      if word.holds { held.push_unique(word.note) }
+    }
+
+    demands =
+      held.map(note => (note_name(note), sounding[note % 12].over(table[note - root_note].sound())))
+
+    var source = if index == 0 { "the piano" } else { "nothing held" }, flag = ""
+    if demands.first() is some((name, demanded)) {
+      root = demanded
+      source = "held {name}"
+    }
+
+    for at, (second_name, second) in demands {
+      for (first_name, first) in demands[..at] {
+        if first == second { continue }
+        flag = "CONFLICT"
+        conflicts += "line {chord.line}: held {first_name} and {second_name} disagree by "
+          + "{gap_text(first, second)}. {first_name} puts the root at {first.drift()}, "
+          + "{second_name} at {second.drift()}.\n"
+      }
+    }
+
+    slip = roots.get(root_note % 12).map(earlier => root.over(earlier).drift()) else ""
+    label = chord.style.label.shown
+    rows.push(["{chord.line}", label, note_name(root_note), root.drift(), slip, source, flag])
+    if flag != "" { flagged += 1 }
+    roots[root_note % 12] = root
+    sounding = Map.of(chord.words, word => {
+      pure = root.times(table[word.note - root_note].sound())
+      (word.note % 12, if held.has(word.note) { sounding[word.note % 12] } else { pure })
+    })
+  }
+
+  last_root = note_name(chords[chords.size - 1].words[0].note)
+  report = "{columns(rows)}\nThe last root, {last_root}, is {ending(root)} piano tuning.\n"
+  if flagged == 0 { return report }
+  "{report}\nHeld notes conflict in {flagged} chord{if flagged > 1 { "s" } else { "" }}:\n{conflicts}"
+}
+
+fn gap_text(first: Sound, second: Sound) -> Text {
+  up = first.over(second)
+  gap = if up.top.compare(up.bottom) > 0 { up } else { second.over(first) }
+  size = if gap.drift() == "0.00" { "less than 0.01" } else { gap.cents().to_fixed(2) }
+  if gap.top.bit_length() < 64 { "{size} cents ({gap.top}/{gap.bottom})" } else { "{size} cents" }
+}
+
+fn ending(root: Sound) -> Text {
+  if root.top == root.bottom and root.semitones == 0 { return "exactly at" }
+  if root.drift() == "0.00" { return "less than 0.01 cents from" }
+  "{root.drift()[1..]} cents {if root.cents() < 0.0 { "flat" } else { "sharp" }} of"
+}
+
+// The line, the drift and the slip are aligned to the right.
+fn columns(rows: [List<Text>]) -> Text {
+  var text = ""
+  for row in rows {
+    var line = ""
+    for at, cell in row {
+      width = rows.map(other => other[at].char_count()).max() else 0
+      padding = " ".repeat(width - cell.char_count())
+      line += if at is 0 | 3 | 4 { "{padding}{cell}  " } else { "{cell}{padding}  " }
+    }
+
+    text += "{line.trim_end()}\n"
+  }
+
+  text
+}
+
+// Mistakes. Each function returns a line that has one, and what the program should say of it.
+
+pub type TableTypo = no_equals | no_interval | no_ratio | too_far | contradiction | impure_octave
+
+// The line is to go after that of `ratio`.
+pub fn spoil_ratio(fifths: Int, ratio: ModelRatio, typo: TableTypo) -> (Text, Text) {
+  (name, value) = (ratio.name, "{ratio.top}/{ratio.bottom}")
+  match typo {
+    :no_equals => ("{name} {value}", "expected an interval and its ratio, such as M3 = 5/4")
+    :no_interval =>
+      ("{name}th = {value}", "'{name}th' isn't an interval, such as m3, M3, P5, A4 or d7")
+    :no_ratio => (
+      "{name} = {value}.0",
+      "'{value}.0' isn't a ratio, such as 5/4, of whole numbers from 1 to 9223372036854775807",
+    )
+    :too_far => {
+      wider = interval_name(fifths + 14, ratio.octaves)  // It's two semitones wider.
+      ("{wider} = {value}", "{value} is more than a semitone from the piano's {wider}")
+    }
+    :contradiction if fifths != 0 => {
+      scale = Int.max_value() / max(ratio.top, ratio.bottom)
+      near = "{ratio.top * scale}/{ratio.bottom * scale - 1}"
+      (
+        "{name} = {near}",
+        "{name} = {near} contradicts an earlier line's ratio for {interval_name(fifths)}",
+      )
+    }
+    :contradiction | :impure_octave =>
+      ("P8 = 2001/1000", "unisons and octaves are always pure, so P8 can't be 2001/1000")
+  }
+}
+
+pub type ChordTypo = no_notes | no_note | two_spellings | not_sounding | not_utf8 | lone_cr
+
+// Returns the notes for the line of `chords[at]`, or none if that chord can't have this mistake.
+pub fn spoil_chord(chords: [Written], at: Size, typo: ChordTypo) -> (List<u8>, Text)? {
+  (notes, words) = (chords[at].notes(), chords[at].words)
+  last = words[words.size - 1].note
+  match typo {
+    :no_notes => (concat(["rest:"]), "there are no notes after the label")
+    :no_note => (
+      concat(["{notes} {note_name(last)}4"]),
+      "'{note_name(last)}4' isn't a note, such as C, F#, Bb or a held ~G, with no octave",
+    )
+    :two_spellings => {
+      other = note_name(if last < 12 { last + 12 } else { last - 12 })
+      (
+        concat(["{notes} {other}"]),
+        "{note_name(last)} and {other} are one key, so spell them alike",
+      )
+    }
+    :not_sounding => {
+      silent = try words.first_where(
+        word => at == 0 or chords[at - 1].words.all(other => other.note % 12 != word.note % 12)
+      )
+
+      why = if at == 0 {
+        "can't be held into the first chord"
+      } else {
+        "is held, but the chord before doesn't have it"
+      }
+
+      (concat(["{notes} ~{note_name(silent.note)}"]), "{note_name(silent.note)} {why}")
+    }
+    :not_utf8 => (concat([notes, [0xe9]]), "this isn't UTF-8 text")
+    :lone_cr =>
+      (concat(["{notes}\r{notes}"]), "lines have to end with LF or CR LF, and not CR alone")
+  }
+}
+
+// What the program should say of the first note that needs an interval which the table lacks.
+pub fn first_use(chords: [Written], fifths: Int) -> Text? {
+  chord =
+    try chords.first_where(each => each.words.any(word => word.note - each.words[0].note == fifths))
+  root = chord.words[0].note
+  "{chord.line}: the table has no ratio for {interval_name(fifths)}, "
+    + "from the root {note_name(root)} up to {note_name(root + fifths)}"
+}
