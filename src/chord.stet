@@ -16,15 +16,21 @@ pub type Chord { pub readonly label: Text, pub readonly root: Note, pub readonly
   }
 
 pub fn Chord.parse(line: Line, ratios: RatioTable) -> Chord {
-  (label, notes) = match line.text.cut_last(':') {
-    (before, some(after)) => (before.trim(), after)
-    (whole, none) => ("", whole)
-  }
+  spec words = unicode.words(split_label(line.text).1)
+  claim succeeds == is_chord(words, ratios)
+  claim if succeeds { result.follows(ratios) and result.is_written_as(words) }
 
-  first = unicode.words(notes).first() else fail line.mistake("there are no notes after the label")
+  (label, notes) = split_label(line.text)
+  written = unicode.words(notes)
+  first = written.first() else fail line.mistake("there are no notes after the label")
   root = parse_note(line, first)
   var chord = Chord { label, root, parts: [] }
-  for word in unicode.words(notes) {
+  for at, word in written {
+    invariant chord.root == root and chord.follows(ratios)
+    invariant has_notes_of(chord.parts, written[..at])
+    invariant holds_as_marked(chord.parts, written[..at])
+    invariant holds_first_as_marked(chord.parts, written[..at])
+
     note = parse_note(line, word)
     interval = Interval.between(root, note)
     pure = ratios.offset_of(interval) else fail line.mistake(
@@ -37,11 +43,74 @@ pub fn Chord.parse(line: Line, ratios: RatioTable) -> Chord {
   chord
 }
 
+// Each part's pure interval is the table's, from the chord's root up to that note.
+pub spec fn Chord.follows(self, ratios: RatioTable) -> Bool {
+  every part in @parts {
+    ratios.offset_of(Interval.between(@root, part.note)) is some(listed)
+      and identical(part.pure, listed)
+  }
+}
+
+spec fn Chord.is_written_as(self, words: [Str]) -> Bool {
+  words.size > 0
+    and note_in(words[0]) == @root
+    and has_notes_of(@parts, words)
+    and holds_as_marked(@parts, words)
+    and holds_first_as_marked(@parts, words)
+}
+
+// No note is lost, and none is added.
+spec fn has_notes_of(parts: [Part], words: [Str]) -> Bool {
+  (every word in words {
+    any part in parts { note_in(word) == part.note }
+  })
+    and every part in parts {
+      any word in words { note_in(word) == part.note }
+    }
+}
+
+// A note is held exactly when it's written with a ~, in any of the voices that have it.
+spec fn holds_as_marked(parts: [Part], words: [Str]) -> Bool {
+  every part in parts {
+    part.is_held == any word in words { word.starts_with("~") and note_in(word) == part.note }
+  }
+}
+
+// The first held part is the note with the first ~ on the line.
+spec fn holds_first_as_marked(parts: [Part], words: [Str]) -> Bool {
+  match words.first_where(word => word.starts_with("~")) {
+    some(word) =>
+      parts.first_where(part => part.is_held) is some(part) and note_in(word) == part.note
+    none => every part in parts { not part.is_held }
+  }
+}
+
+// Every word is a note whose interval is in the table, and no key is spelled in two ways.
+spec fn is_chord(words: [Str], ratios: RatioTable) -> Bool {
+  words.size > 0 and note_in(words[0]) is some(root) and every word in words {
+    note_in(word) is some(note)
+      and ratios.offset_of(Interval.between(root, note)) is not none
+      and every other in words {
+        if note_in(other) is some(twin) and twin.key() == note.key() { twin == note }
+      }
+  }
+}
+
 // The note that tunes the chord, if any does.
 pub fn Chord.first_held(self) -> read Part? { @parts.first_where(part => part.is_held) }
 
+// Returns the label and the notes.
+fn split_label(text: Str) -> (Str, Str) {
+  match text.cut_last(':') {
+    (before, some(after)) => (before.trim(), after)
+    (whole, none) => ("", whole)
+  }
+}
+
+fn note_in(word: Str) -> Note? { Note.parse(word.trim_prefix("~")) }
+
 fn parse_note(line: Line, word: Str) -> Note {
-  Note.parse(word.trim_prefix("~"))
+  note_in(word)
     else fail line.mistake("'{word}' isn't a note, such as C, F#, Bb or a held ~G, with no octave")
 }
 

@@ -102,7 +102,10 @@ pub fn Interval.simple(self) -> Interval { Interval { ..self, degree: (@degree -
 pub fn Interval.between(root: Note, note: Note) -> Interval {
   // On the piano, that interval above the root is the note's key.
   claim (root.key() + result.semitones()).floor_mod(12) == note.key()
-  claim result.degree <= 7
+
+  // It spans the letters between them, and has no octave hidden in its degree or its width.
+  claim (Int(root.letter) + result.degree - 1) % 7 == Int(note.letter)
+  claim result.degree <= 7 and -5 <= result.widened <= 5
 
   degree: Degree = (Int(note.letter) - Int(root.letter)).floor_mod(7) + 1
   white_keys = (note.letter.semitones_above_c - root.letter.semitones_above_c).floor_mod(12)

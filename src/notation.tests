@@ -1,3 +1,5 @@
+import ./model
+
 fn note(name: Str) -> Note { Note.parse(name) else panic("not a note") }
 
 fn interval_name(root: Str, above: Str) -> Text { "{Interval.between(note(root), note(above))}" }
@@ -49,4 +51,16 @@ test "names read back as they're written" (root: Note, above: Note) {
   interval = Interval.between(root, above)
   expect Note.parse("{root}") == root
   expect Interval.parse("{interval}") == interval
+}
+
+// The claims about chords rely on these names and keys, so every one of them is tried.
+test "every note and interval agrees with the line of fifths" {
+  for root in 0..=34 {
+    expect note(model.note_name(root)).key() == (7 * (root - 15)).floor_mod(12)  // C is at 15.
+    for above in 0..=34 {
+      interval = Interval.between(note(model.note_name(root)), note(model.note_name(above)))
+      expect "{interval}" == model.interval_name(above - root)
+      expect Interval.parse(model.interval_name(above - root)) == interval
+    }
+  }
 }
