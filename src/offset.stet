@@ -1,5 +1,5 @@
 // Exact distances from piano tuning. Nothing here is rounded but the result of `cents`.
-import ./factors { Factor, Positive, factorize }
+import ./factors { Factor, Positive, are_coprime, factorize, is_made_of }
 
 pub data Ratio { top: Positive, bottom: Positive }
 
@@ -26,6 +26,10 @@ pub fn Offset.zero() -> Offset {
 
 // How much wider `ratio` is than that many semitones on the piano.
 pub fn Offset.of(ratio: Ratio, semitones: Int, factors: [Factor]) -> Offset {
+  proved require are_coprime(factors),
+    is_made_of(ratio.top, factors),
+    is_made_of(ratio.bottom, factors)
+
   var powers = Map<Factor, Int>()
   powers[2] = -semitones
   for (term, sign) in [(ratio.top, 1), (ratio.bottom, -1)] {
