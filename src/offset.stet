@@ -1,5 +1,10 @@
 // Exact distances from piano tuning. Nothing here is rounded but the result of `cents`.
-import ./factors { Factor, Positive, are_coprime, factorize, is_made_of }
+part proofs/offset
+
+import ./distance { Distance, powers_add, same_sums, same_through }
+import ./factors {
+  Factor, Positive, are_coprime, divides_other, factorize, is_made_of, shares_no_divisor,
+}
 
 pub data Ratio { top: Positive, bottom: Positive }
 
@@ -16,6 +21,51 @@ pub Ratio is Shown {
 pub type Offset { powers: Map<Factor, Int> }
 
 pub fn Offset.power(self, factor: Factor) -> Int { @powers.get(factor) else 0 }
+
+// The offset has no power of anything but these factors.
+pub spec fn Offset.is_over(self, factors: [Factor]) -> Bool {
+  every factor: Factor { @power(factor) == 0 or factors.has(factor) }
+}
+
+// The distance that the powers of these factors stand for.
+pub spec fn Offset.distance(self, factors: [Factor]) -> Distance {
+  last = factors.last() else return Distance { top: 1, bottom: 1 }
+  @distance(factors[..factors.size - 1]).plus(Distance.of_power(last, twelfths(last, @power(last))))
+}
+
+// Only the power of 2 is kept in twelfths already.
+spec fn twelfths(factor: Factor, power: Int) -> Int {
+  if factor == 2 { power } else { 12 * power }
+}
+
+// Equal pitches have equal powers, and different pitches never do.
+pub proof fn same_exactly_when_equal(a: Offset, b: Offset, factors: [Factor]) {
+  require are_coprime(factors), a.is_over(factors), b.is_over(factors)
+  claim a.distance(factors).is_same(b.distance(factors))
+    == every factor: Factor { a.power(factor) == b.power(factor) }
+
+  powers_are_unique(a, b, factors)
+}
+
+// Adding powers stacks the distances.
+pub proof fn distances_add(a: Offset, b: Offset, sum: Offset, factors: [Factor]) {
+  require every factor: Factor { sum.power(factor) == a.power(factor) + b.power(factor) }
+  claim sum.distance(factors).is_same(a.distance(factors).plus(b.distance(factors)))
+  decreases factors.size
+
+  if factors.last() is some(last) {
+    rest = factors[..factors.size - 1]
+    (in_a, in_b) = (twelfths(last, a.power(last)), twelfths(last, b.power(last)))
+    distances_add(a, b, sum, rest)
+    powers_add(last, in_a, in_b)
+    same_sums(
+      sum.distance(rest),
+      Distance.of_power(last, in_a + in_b),
+      a.distance(rest).plus(b.distance(rest)),
+      Distance.of_power(last, in_a).plus(Distance.of_power(last, in_b)),
+    )
+  }
+}
 
 // No distance from the piano.
 pub fn Offset.zero() -> Offset {

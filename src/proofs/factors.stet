@@ -142,7 +142,7 @@ spec fn bezout(a: Int, b: Int) -> Bezout {
 
 // Euclid's lemma: a factor that divides a product, and shares nothing with one side, divides the
 // other.
-proof fn divides_other(factor: Factor, other: Int, number: Int) {
+pub proof fn divides_other(factor: Factor, other: Int, number: Int) {
   require other >= 1, number >= 0, shares_no_divisor(factor, other), (other * number) % factor == 0
   claim number % factor == 0
 
