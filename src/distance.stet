@@ -5,7 +5,9 @@ import ./factors { Positive }
 // makes a semitone on the piano 2/1, so pure and piano intervals are both exact fractions.
 pub spec data Distance { top: Int, bottom: Int } where top >= 1, bottom >= 1
 
-pub spec fn Distance.of_ratio(top: Positive, bottom: Positive) -> Distance {
+pub spec fn Distance.of_ratio(top: Int, bottom: Int) -> Distance {
+  require top >= 1, bottom >= 1
+
   Distance { top: top.power(12), bottom: bottom.power(12) }
 }
 
@@ -28,11 +30,25 @@ pub spec fn Distance.is_same(self, other: Distance) -> Bool {
   @top * other.bottom == other.top * @bottom
 }
 
+pub spec fn Distance.zero() -> Distance { Distance { top: 1, bottom: 1 } }
+
+pub spec fn Distance.is_within_a_semitone(self) -> Bool {
+  @top <= 2 * @bottom and @bottom <= 2 * @top
+}
+
 pub proof fn same_through(a: Distance, b: Distance, c: Distance) {
   require a.is_same(b), b.is_same(c)
   claim a.is_same(c)
 
   prove a.top * c.bottom * b.bottom == c.top * a.bottom * b.bottom
+}
+
+pub proof fn same_as_either(a: Distance, b: Distance, other: Distance) {
+  require a.is_same(b)
+  claim other.is_same(a) == other.is_same(b)
+
+  if other.is_same(a) { same_through(other, a, b) }
+  if other.is_same(b) { same_through(other, b, a) }
 }
 
 pub proof fn same_sums(a: Distance, b: Distance, other_a: Distance, other_b: Distance) {

@@ -93,7 +93,16 @@ pub fn Interval.parse(name: Str) -> Interval? {
 }
 
 // The interval's size on the piano.
-pub fn Interval.semitones(self) -> Int { plain_semitones(@degree) + @widened }
+pub fn Interval.semitones(self) -> Int {
+  claim result == @on_the_piano()
+
+  plain_semitones(@degree) + @widened
+}
+
+// The same for claims, counted along two octaves of the major scale.
+pub spec fn Interval.on_the_piano(self) -> Int {
+  [0, 2, 4, 5, 7, 9, 11, 12, 14, 16, 17, 19, 21, 23, 24][@degree - 1] + @widened
+}
 
 // The interval without its whole octaves, so that a ninth becomes a second.
 pub fn Interval.simple(self) -> Interval { Interval { ..self, degree: (@degree - 1) % 7 + 1 } }
@@ -101,7 +110,7 @@ pub fn Interval.simple(self) -> Interval { Interval { ..self, degree: (@degree -
 // The simple interval from `root` up to `note`.
 pub fn Interval.between(root: Note, note: Note) -> Interval {
   // On the piano, that interval above the root is the note's key.
-  claim (root.key() + result.semitones()).floor_mod(12) == note.key()
+  claim (root.key() + result.on_the_piano()).floor_mod(12) == note.key()
 
   // It spans the letters between them, and has no octave hidden in its degree or its width.
   claim (Int(root.letter) + result.degree - 1) % 7 == Int(note.letter)

@@ -3,13 +3,18 @@ part proofs/offset
 
 import ./distance { Distance, powers_add, same_sums, same_through }
 import ./factors {
-  Factor, Positive, are_coprime, divides_other, factorize, is_made_of, shares_no_divisor,
+  Factor, Positive, are_coprime, divides_other, factorize, is_made_of, product, shares_no_divisor,
 }
 
 pub data Ratio { top: Positive, bottom: Positive }
 
 pub Ratio is Shown {
   fn text(self) -> Text { "{@top}/{@bottom}" }
+}
+
+// How much wider the ratio is than that many semitones on the piano.
+pub spec fn Ratio.wider_than(self, semitones: Int) -> Distance {
+  Distance.of_ratio(@top, @bottom).minus(Distance.of_semitones(semitones))
 }
 
 // How far a pitch is from its key on the piano, as the ratio of their frequencies. That ratio is
@@ -29,7 +34,7 @@ pub spec fn Offset.is_over(self, factors: [Factor]) -> Bool {
 
 // The distance that the powers of these factors stand for.
 pub spec fn Offset.distance(self, factors: [Factor]) -> Distance {
-  last = factors.last() else return Distance { top: 1, bottom: 1 }
+  last = factors.last() else return Distance.zero()
   @distance(factors[..factors.size - 1]).plus(Distance.of_power(last, twelfths(last, @power(last))))
 }
 
@@ -74,20 +79,78 @@ pub fn Offset.zero() -> Offset {
   Offset { powers: Map() }
 }
 
-// How much wider `ratio` is than that many semitones on the piano.
+// How much wider `ratio` is than that many semitones on the piano, as powers of `factors`.
 pub fn Offset.of(ratio: Ratio, semitones: Int, factors: [Factor]) -> Offset {
   proved require are_coprime(factors),
     is_made_of(ratio.top, factors),
     is_made_of(ratio.bottom, factors)
+  proved require factors.has(2)
+  claim result.is_over(factors)
+  claim result.distance(factors).is_same(ratio.wider_than(semitones))
 
-  var powers = Map<Factor, Int>()
-  powers[2] = -semitones
-  for (term, sign) in [(ratio.top, 1), (ratio.bottom, -1)] {
-    for factor in factorize(term, factors) {
-      powers.get_or_insert(factor, 0) += sign * parts_per_power(factor)
-    }
+  (top, bottom) = (Offset.of_term(ratio.top, factors), Offset.of_term(ratio.bottom, factors))
+  piano = Offset.of_factor(2, semitones)
+  sung = top.minus(bottom)
+  wider = sung.minus(piano)
+  proof lone_factor(piano, 2, factors)
+  proof subtracts(
+    top,
+    bottom,
+    sung,
+    Distance.of_ratio(ratio.top, 1),
+    Distance.of_ratio(ratio.bottom, 1),
+    factors,
+  )
+  proof subtracts(
+    sung,
+    piano,
+    wider,
+    Distance.of_ratio(ratio.top, ratio.bottom),
+    Distance.of_semitones(semitones),
+    factors,
+  )
+  wider
+}
+
+// The ratio `term`/1.
+fn Offset.of_term(term: Positive, factors: [Factor]) -> Offset {
+  proved require are_coprime(factors), is_made_of(term, factors)
+  claim result.is_over(factors)
+  claim result.distance(factors).is_same(Distance.of_ratio(term, 1))
+
+  var offset = Offset.zero()
+  found = factorize(term, factors)
+  proof no_powers(offset, factors)
+  for at, factor in found {
+    invariant offset.is_over(factors)
+    invariant offset.distance(factors).is_same(Distance.of_ratio(product(found[..at]), 1))
+
+    step = Offset.of_factor(factor, parts_per_power(factor))
+    spec before = offset
+    offset = offset.plus(step)
+    proof lone_factor(step, factor, factors)
+    proof power_of_product(product(found[..at]), factor, 12)
+    proof adds(
+      before,
+      step,
+      offset,
+      Distance.of_ratio(product(found[..at]), 1),
+      Distance.of_ratio(factor, 1),
+      factors,
+    )
+    prove product(found[..at + 1]) == product(found[..at]) * factor
   }
 
+  offset
+}
+
+fn Offset.of_factor(factor: Factor, power: Int) -> Offset {
+  claim every other: Factor {
+    result.power(other) == if other == factor { power } else { 0 }
+  }
+
+  var powers = Map<Factor, Int>()
+  powers[factor] = power
   Offset { powers }
 }
 

@@ -1,15 +1,28 @@
 // The director's table of interval ratios, which has a line such as `M3 = 5/4` for each interval.
+part proofs/ratios
+
 import big { Nat }
-import ./factors { Positive, coprime_factors }
+import ./distance { Distance, same_as_either }
+import ./factors { Factor, Positive, are_coprime, coprime_factors, is_made_of }
 import ./notation { Interval, unison }
-import ./offset { Offset, Ratio }
+import ./offset { Offset, Ratio, no_powers, same_exactly_when_equal }
 import ./source { Line, Mistake, Source }
 
-pub type RatioTable { by_interval: Map<Interval, Offset> }
+pub type RatioTable {
+  pub readonly factors: ProofOnly<List<Factor>>,
+  by_interval: Map<Interval, Offset>,
+}
+  // All of its offsets come from one list of factors, so their powers can be compared.
+  claim are_coprime(@factors)
+  claim every _, offset in @by_interval { offset.is_over(@factors) }
 
 data Entry { line: Line, interval: Interval, ratio: Ratio }
 
 pub fn RatioTable.parse(file: [u8]) -> RatioTable {
+  spec read = read_entries(Source.of(file))
+  claim succeeds == (read.1 is none and are_sound(read.0))
+  claim if succeeds { result.lists(read.0) }
+
   (entries, unreadable) = read_entries(Source.of(file))
   ratios = RatioTable.of(entries)
   if unreadable is some(mistake) { fail mistake }
@@ -18,6 +31,13 @@ pub fn RatioTable.parse(file: [u8]) -> RatioTable {
 
 // Returns the entries above the first line that isn't one, and the mistake in that line.
 fn read_entries(source: Source) -> (List<Entry>, Mistake?) {
+  // Unless there's a mistake, no line is skipped.
+  claim if result.1 is none {
+    source.unreadable is none
+      and result.0.size == source.lines.size
+      and every at, line in source.lines { result.0[at] == parse_entry(line) }
+  }
+
   var entries = List<Entry>()
   for line in source.lines {
     entries.push(parse_entry(line) catch mistake { return (entries, mistake) })
@@ -27,15 +47,26 @@ fn read_entries(source: Source) -> (List<Entry>, Mistake?) {
 }
 
 fn RatioTable.of(entries: [Entry]) -> RatioTable {
+  claim succeeds == are_sound(entries)
+  claim if succeeds { result.lists(entries) }
+
   factors = coprime_factors(entries.flat_map(entry => [entry.ratio.top, entry.ratio.bottom]))
   var by_interval = Map.of_pairs([(unison, Offset.zero())])
-  for Entry { line, interval, ratio } in entries {
+  proof no_powers(by_interval[unison], factors)
+  for at, entry in entries {
+    invariant every _, offset in by_interval { offset.is_over(factors) }
+    invariant holds_entries(by_interval, factors, entries[..at])
+    invariant are_sound(entries[..at])
+
+    Entry { line, interval, ratio } = entry
     if not is_within_a_semitone(ratio, interval.semitones()) {
       fail line.mistake("{ratio} is more than a semitone from the piano's {interval}")
     }
 
     offset = Offset.of(ratio, interval.semitones(), factors)
     simple = interval.simple()
+    proof compare_with_earlier(by_interval, factors, entries[..at], entry, offset)
+    prove entries[..at + 1] == entries[..at] + [entry]
     if not by_interval.get_or_insert(simple, offset).is_same(offset) {
       fail line.mistake(
         if simple == unison {
@@ -47,15 +78,59 @@ fn RatioTable.of(entries: [Entry]) -> RatioTable {
     }
   }
 
-  RatioTable { by_interval }
+  RatioTable { factors: proof_only(factors), by_interval }
+}
+
+// How much wider the entry's ratio is than the piano's interval.
+spec fn Entry.distance(self) -> Distance { @ratio.wider_than(@interval.on_the_piano()) }
+
+// No ratio is more than a semitone out, bends an octave, or contradicts another.
+spec fn are_sound(entries: [Entry]) -> Bool {
+  every at, entry in entries { is_sound(entry, entries[..at]) }
+}
+
+spec fn is_sound(entry: Entry, earlier: [Entry]) -> Bool {
+  entry.distance().is_within_a_semitone()
+    and (entry.interval.simple() != unison or entry.distance().is_same(Distance.zero()))
+    and every other in earlier {
+      other.interval.simple() != entry.interval.simple()
+        or entry.distance().is_same(other.distance())
+    }
+}
+
+spec fn RatioTable.lists(self, entries: [Entry]) -> Bool {
+  holds_entries(@by_interval, @factors, entries)
+}
+
+// The offsets are exactly the entries' ratios and a pure unison, and there are no others.
+spec fn holds_entries(offsets: Map<Interval, Offset>, factors: [Factor], entries: [Entry]) -> Bool {
+  offsets.get(unison) is some(pure)
+    and pure.distance(factors).is_same(Distance.zero())
+    and (every entry in entries {
+      offsets.get(entry.interval.simple()) is some(offset)
+        and offset.distance(factors).is_same(entry.distance())
+    })
+    and every interval, _ in offsets {
+      interval == unison or any entry in entries { entry.interval.simple() == interval }
+    }
 }
 
 // How much wider the director's tuning of a simple interval is than the piano's.
-pub fn RatioTable.offset_of(self, interval: Interval) -> read Offset? { @by_interval.get(interval) }
+pub fn RatioTable.offset_of(self, interval: Interval) -> read Offset? {
+  claim if result is some(offset) { offset.is_over(@factors) }
+
+  @by_interval.get(interval)
+}
 
 // A ratio that's further than a semitone from the piano's interval belongs to another one. Cents
 // are too coarse to tell at the edge, so this compares twelfth powers, in which a semitone is 2/1.
 fn is_within_a_semitone(ratio: Ratio, semitones: Int) -> Bool {
+  claim result == ratio.wider_than(semitones).is_within_a_semitone()
+
+  proof same_power(ratio.top, 12)
+  proof same_power(ratio.bottom, 12)
+  proof same_power(2, max(semitones, 0))
+  proof same_power(2, max(-semitones, 0))
   sung = Nat.from_u64(u64(ratio.top)).pow(12).shl(max(-semitones, 0))
   piano = Nat.from_u64(u64(ratio.bottom)).pow(12).shl(max(semitones, 0))
   sung.compare(piano.shl(1)) <= 0 and piano.compare(sung.shl(1)) <= 0

@@ -85,3 +85,70 @@ proof fn powers_are_unique(a: Offset, b: Offset, factors: [Factor]) {
     }
   }
 }
+
+pub proof fn no_powers(offset: Offset, factors: [Factor]) {
+  require every factor in factors { offset.power(factor) == 0 }
+  claim offset.distance(factors) == Distance.zero()
+  decreases factors.size
+
+  if factors.size > 0 { no_powers(offset, factors[..factors.size - 1]) }
+}
+
+proof fn lone_factor(offset: Offset, factor: Factor, factors: [Factor]) {
+  require are_coprime(factors), factors.has(factor)
+  require every other: Factor { other == factor or offset.power(other) == 0 }
+  claim offset.distance(factors)
+    == Distance.of_power(factor, twelfths(factor, offset.power(factor)))
+  decreases factors.size
+
+  rest = factors[..factors.size - 1]
+  if factors[factors.size - 1] == factor {
+    prove factor % factor == 0 and not shares_no_divisor(factor, factor)
+    no_powers(offset, rest)
+  } else {
+    lone_factor(offset, factor, rest)
+  }
+}
+
+// If `a` and `b` stand for two distances, the sum of their powers stands for the sum of those.
+pub proof fn adds(
+  a: Offset,
+  b: Offset,
+  sum: Offset,
+  of_a: Distance,
+  of_b: Distance,
+  factors: [Factor],
+) {
+  require every factor: Factor { sum.power(factor) == a.power(factor) + b.power(factor) }
+  require a.distance(factors).is_same(of_a), b.distance(factors).is_same(of_b)
+  claim sum.distance(factors).is_same(of_a.plus(of_b))
+
+  distances_add(a, b, sum, factors)
+  same_sums(a.distance(factors), b.distance(factors), of_a, of_b)
+  same_through(
+    sum.distance(factors),
+    a.distance(factors).plus(b.distance(factors)),
+    of_a.plus(of_b),
+  )
+}
+
+pub proof fn subtracts(
+  a: Offset,
+  b: Offset,
+  rest: Offset,
+  of_a: Distance,
+  of_b: Distance,
+  factors: [Factor],
+) {
+  require every factor: Factor { rest.power(factor) == a.power(factor) - b.power(factor) }
+  require a.distance(factors).is_same(of_a), b.distance(factors).is_same(of_b)
+  claim rest.distance(factors).is_same(of_a.minus(of_b))
+
+  distances_add(rest, b, a, factors)
+  same_sums(a.distance(factors), b.distance(factors), of_a, of_b)
+  same_through(
+    rest.distance(factors),
+    a.distance(factors).minus(b.distance(factors)),
+    of_a.minus(of_b),
+  )
+}
