@@ -1,6 +1,7 @@
 // One line of a piece, such as `bar 3: D F ~A`: an optional label, the root, and the other notes.
 // A ~ marks a note that's held from the chord before.
 import unicode
+import ./factors { Factor }
 import ./notation { Interval, Note }
 import ./offset { Offset }
 import ./ratios { RatioTable }
@@ -19,6 +20,7 @@ pub fn Chord.parse(line: Line, ratios: RatioTable) -> Chord {
   spec words = unicode.words(split_label(line.text).1)
   claim succeeds == is_chord(words, ratios)
   claim if succeeds { result.follows(ratios) and result.is_written_as(words) }
+  claim if succeeds { result.is_over(ratios.factors) }
 
   (label, notes) = split_label(line.text)
   written = unicode.words(notes)
@@ -49,6 +51,10 @@ pub spec fn Chord.follows(self, ratios: RatioTable) -> Bool {
     ratios.offset_of(Interval.between(@root, part.note)) is some(listed)
       and identical(part.pure, listed)
   }
+}
+
+pub spec fn Chord.is_over(self, factors: [Factor]) -> Bool {
+  every part in @parts { part.pure.is_over(factors) }
 }
 
 spec fn Chord.is_written_as(self, words: [Str]) -> Bool {

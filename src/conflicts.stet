@@ -1,7 +1,10 @@
 // Finds held notes that demand different tunings of their new chord.
+part proofs/conflicts
+
 import ./chord { Chord, Part }
-import ./factors { Factor }
-import ./offset { Offset }
+import ./distance { Distance, same_as_either }
+import ./factors { Factor, are_coprime }
+import ./offset { Offset, distances_balance, same_exactly_when_equal, subtracts }
 import ./tuning { Tuning }
 
 // A held note's position among the chord's parts, and the root at which that note would be pure.
@@ -117,4 +120,72 @@ pub proof fn flagged_exactly_when_impure(
   require identical(after, before.next(chord)), identical(conflicts, find_conflicts(before, chord))
 
   claim conflicts.is_empty() == every part in chord.parts { after.is_pure(part, after.root) }
+}
+
+// Where a held part puts the root, as a pitch and not as powers.
+spec fn demanded_root(before: Tuning, part: Part, factors: [Factor]) -> Distance {
+  pitch = before.pitches.get(part.note.key()) else return Distance.zero()
+  pitch.distance(factors).minus(part.pure.distance(factors))
+}
+
+pub spec fn pitches_disagree(before: Tuning, first: Part, second: Part, factors: [Factor]) -> Bool {
+  first.is_held
+    and second.is_held
+    and not demanded_root(before, first, factors).is_same(demanded_root(before, second, factors))
+}
+
+// The conflicts name just those pairs whose pitches disagree, with the distance between them.
+pub spec fn are_true_to_pitch(
+  conflicts: [Conflict],
+  before: Tuning,
+  chord: Chord,
+  factors: [Factor],
+) -> Bool {
+  opaque
+  (every second in 0..chord.parts.size {
+    every first in 0..second {
+      if pitches_disagree(before, chord.parts[first], chord.parts[second], factors) {
+        any conflict in conflicts { conflict.first.at == first and conflict.second.at == second }
+      }
+    }
+  }) and every conflict in conflicts { is_true_to_pitch(conflict, before, chord, factors) }
+}
+
+spec fn is_true_to_pitch(
+  conflict: Conflict,
+  before: Tuning,
+  chord: Chord,
+  factors: [Factor],
+) -> Bool {
+  if not (conflict.first.at < conflict.second.at < chord.parts.size) { return false }
+  (first, second) = (chord.parts[conflict.first.at], chord.parts[conflict.second.at])
+  gap = demanded_root(before, first, factors).minus(demanded_root(before, second, factors))
+  pitches_disagree(before, first, second, factors) and conflict.gap.distance(factors).is_same(gap)
+}
+
+// Held notes that agree are never flagged, however their pitches were reached, and those that
+// disagree always are, however slightly.
+pub proof fn flagged_exactly_when_pitches_disagree(
+  before: Tuning,
+  chord: Chord,
+  conflicts: [Conflict],
+  factors: [Factor],
+) {
+  require before.can_hold(chord), identical(conflicts, find_conflicts(before, chord))
+  require are_coprime(factors), before.is_over(factors), chord.is_over(factors)
+  claim are_true_to_pitch(conflicts, before, chord, factors)
+
+  prove every conflict in conflicts { is_true_to_pitch(conflict, before, chord, factors) } by {
+    real_conflict_is_heard(conflict, before, chord, factors)
+  }
+
+  prove every second in 0..chord.parts.size {
+    every first in 0..second {
+      if pitches_disagree(before, chord.parts[first], chord.parts[second], factors) {
+        disagree(before, chord.parts[first], chord.parts[second])
+      }
+    }
+  } by {
+    agreement_is_heard(before, chord.parts[first], chord.parts[second], factors)
+  }
 }

@@ -57,6 +57,10 @@ pub proof fn same_sums(a: Distance, b: Distance, other_a: Distance, other_b: Dis
   claim a.minus(b).is_same(other_a.minus(other_b))
 }
 
+pub proof fn regroup(a: Distance, b: Distance, c: Distance, d: Distance) {
+  claim a.plus(b).plus(c.plus(d)) == a.plus(c).plus(b.plus(d))
+}
+
 pub proof fn powers_add(base: Positive, a: Int, b: Int) {
   claim Distance.of_power(base, a + b)
     .is_same(Distance.of_power(base, a).plus(Distance.of_power(base, b)))

@@ -1,7 +1,7 @@
 // Exact distances from piano tuning. Nothing here is rounded but the result of `cents`.
 part proofs/offset
 
-import ./distance { Distance, powers_add, same_sums, same_through }
+import ./distance { Distance, powers_add, regroup, same_sums, same_through }
 import ./factors {
   Factor, Positive, are_coprime, divides_other, factorize, is_made_of, product, shares_no_divisor,
 }
@@ -35,7 +35,11 @@ pub spec fn Offset.is_over(self, factors: [Factor]) -> Bool {
 // The distance that the powers of these factors stand for.
 pub spec fn Offset.distance(self, factors: [Factor]) -> Distance {
   last = factors.last() else return Distance.zero()
-  @distance(factors[..factors.size - 1]).plus(Distance.of_power(last, twelfths(last, @power(last))))
+  @distance(factors[..factors.size - 1]).plus(@part_of(last))
+}
+
+spec fn Offset.part_of(self, factor: Factor) -> Distance {
+  Distance.of_power(factor, twelfths(factor, @power(factor)))
 }
 
 // Only the power of 2 is kept in twelfths already.
@@ -50,26 +54,6 @@ pub proof fn same_exactly_when_equal(a: Offset, b: Offset, factors: [Factor]) {
     == every factor: Factor { a.power(factor) == b.power(factor) }
 
   powers_are_unique(a, b, factors)
-}
-
-// Adding powers stacks the distances.
-pub proof fn distances_add(a: Offset, b: Offset, sum: Offset, factors: [Factor]) {
-  require every factor: Factor { sum.power(factor) == a.power(factor) + b.power(factor) }
-  claim sum.distance(factors).is_same(a.distance(factors).plus(b.distance(factors)))
-  decreases factors.size
-
-  if factors.last() is some(last) {
-    rest = factors[..factors.size - 1]
-    (in_a, in_b) = (twelfths(last, a.power(last)), twelfths(last, b.power(last)))
-    distances_add(a, b, sum, rest)
-    powers_add(last, in_a, in_b)
-    same_sums(
-      sum.distance(rest),
-      Distance.of_power(last, in_a + in_b),
-      a.distance(rest).plus(b.distance(rest)),
-      Distance.of_power(last, in_a).plus(Distance.of_power(last, in_b)),
-    )
-  }
 }
 
 // No distance from the piano.

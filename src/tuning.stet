@@ -2,7 +2,7 @@
 import ./chord { Chord, Part }
 import ./factors { Factor }
 import ./notation { Note, PianoKey }
-import ./offset { Offset }
+import ./offset { Offset, distances_add }
 
 // How far a chord's root and each of its notes are from the piano. Notes go by their key, so that a
 // G# can be held as an Ab.
@@ -24,6 +24,10 @@ pub spec fn Tuning.is_pure(self, part: Part, root: Offset) -> Bool {
 // Each note that the next chord holds is sounding.
 pub spec fn Tuning.can_hold(self, chord: Chord) -> Bool {
   every part in chord.parts { not part.is_held or @pitches.has(part.note.key()) }
+}
+
+pub spec fn Tuning.is_over(self, factors: [Factor]) -> Bool {
+  @root.is_over(factors) and every _, pitch in @pitches { pitch.is_over(factors) }
 }
 
 fn Tuning.pitch_of(self, note: Note) -> read Offset {
@@ -71,4 +75,20 @@ pub fn Tuning.next(self, chord: Chord) -> Tuning {
   }
 
   Tuning { root, pitches }
+}
+
+// Tuning brings in no new factors, so equal pitches go on having equal powers.
+pub proof fn next_keeps_factors(before: Tuning, chord: Chord, after: Tuning, factors: [Factor]) {
+  require before.can_hold(chord), identical(after, before.next(chord))
+  require before.is_over(factors), chord.is_over(factors)
+  claim after.is_over(factors)
+}
+
+// A part that's pure in its powers sounds at the root's pitch plus its interval.
+pub proof fn pure_in_pitch(tuning: Tuning, part: Part, factors: [Factor]) {
+  require tuning.is_pure(part, tuning.root)
+  claim tuning.pitches[part.note.key()].distance(factors)
+    .is_same(tuning.root.distance(factors).plus(part.pure.distance(factors)))
+
+  distances_add(tuning.root, part.pure, tuning.pitches[part.note.key()], factors)
 }

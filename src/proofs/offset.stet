@@ -1,4 +1,4 @@
-// Why a pitch has only one set of powers.
+// Why a pitch has only one set of powers, and why sums of powers are sums of distances.
 part of offset
 
 proof fn power_keeps_out(factor: Factor, base: Factor, power: Int, number: Int) {
@@ -107,6 +107,60 @@ proof fn lone_factor(offset: Offset, factor: Factor, factors: [Factor]) {
     no_powers(offset, rest)
   } else {
     lone_factor(offset, factor, rest)
+  }
+}
+
+// Adding powers stacks the distances.
+pub proof fn distances_add(a: Offset, b: Offset, sum: Offset, factors: [Factor]) {
+  require every factor: Factor { sum.power(factor) == a.power(factor) + b.power(factor) }
+  claim sum.distance(factors).is_same(a.distance(factors).plus(b.distance(factors)))
+  decreases factors.size
+
+  if factors.last() is some(last) {
+    rest = factors[..factors.size - 1]
+    (in_a, in_b) = (twelfths(last, a.power(last)), twelfths(last, b.power(last)))
+    distances_add(a, b, sum, rest)
+    powers_add(last, in_a, in_b)
+    same_sums(
+      sum.distance(rest),
+      Distance.of_power(last, in_a + in_b),
+      a.distance(rest).plus(b.distance(rest)),
+      Distance.of_power(last, in_a).plus(Distance.of_power(last, in_b)),
+    )
+  }
+}
+
+// The same for two sums, which needn't fit in an Offset.
+pub proof fn distances_balance(a: Offset, b: Offset, c: Offset, d: Offset, factors: [Factor]) {
+  require every factor: Factor {
+    a.power(factor) + b.power(factor) == c.power(factor) + d.power(factor)
+  }
+
+  claim a.distance(factors)
+    .plus(b.distance(factors))
+    .is_same(c.distance(factors).plus(d.distance(factors)))
+  decreases factors.size
+
+  if factors.last() is some(last) {
+    rest = factors[..factors.size - 1]
+    distances_balance(a, b, c, d, rest)
+    powers_add(last, twelfths(last, a.power(last)), twelfths(last, b.power(last)))
+    powers_add(last, twelfths(last, c.power(last)), twelfths(last, d.power(last)))
+    regroup(a.distance(rest), a.part_of(last), b.distance(rest), b.part_of(last))
+    regroup(c.distance(rest), c.part_of(last), d.distance(rest), d.part_of(last))
+    left = a.part_of(last).plus(b.part_of(last))
+    right = c.part_of(last).plus(d.part_of(last))
+    same_through(
+      left,
+      Distance.of_power(last, twelfths(last, a.power(last) + b.power(last))),
+      right,
+    )
+    same_sums(
+      a.distance(rest).plus(b.distance(rest)),
+      left,
+      c.distance(rest).plus(d.distance(rest)),
+      right,
+    )
   }
 }
 
