@@ -2,14 +2,20 @@
 import unicode
 import ./cents
 import ./chord { Chord }
-import ./conflicts { Conflict, find_conflicts }
+import ./conflicts {
+  Conflict, are_true_to_pitch, find_conflicts, flagged_exactly_when_pitches_disagree,
+}
+import ./factors { Factor }
 import ./notation { Note, PianoKey }
 import ./offset { Offset }
 import ./ratios { RatioTable }
-import ./source { Line, Source }
-import ./tuning { NotSounding, Tuning }
+import ./source { Line, Mistake, Source }
+import ./tuning { NotSounding, Tuning, next_keeps_factors }
 
 pub data NoChords {}
+
+// One chord as it was sung. Only the claims keep these.
+spec data Step { line: Int, chord: Chord, before: Tuning, after: Tuning, conflicts: List<Conflict> }
 
 type Trace {
   tuning: Tuning,
@@ -18,17 +24,85 @@ type Trace {
   rows: List<List<Text>>,
   flagged_chords: Int = 0,
   conflict_lines: Text = "",
+  steps: ProofOnly<List<Step>> = proof_only([]),
+}
+  // Each chord is tuned from the one just before it, and the first from the piano.
+  claim every at, step in @steps { step.is_tuned() and ends_at(@steps[..at], step.before) }
+  claim ends_at(@steps, @tuning)
+  claim @last_root == @steps.last()?.chord.root
+
+  // Each has its own row, which is flagged exactly when that step found a conflict.
+  claim @rows.size == @steps.size + 1
+    and every at, step in @steps { step.is_shown_by(@rows[at + 1]) }
+  claim @flagged_chords == @steps.count(step => not step.conflicts.is_empty())
+
+spec fn ends_at(steps: [Step], tuning: Tuning) -> Bool {
+  match steps.last() {
+    some(last) => identical(tuning, last.after)
+    none => tuning.pitches.is_empty() and every factor: Factor { tuning.root.power(factor) == 0 }
+  }
+}
+
+spec fn Step.is_tuned(self) -> Bool {
+  opaque
+  @before.next(@chord) returns after
+    and identical(@after, after)
+    and find_conflicts(@before, @chord) returns conflicts
+    and identical(@conflicts, conflicts)
+}
+
+spec fn Step.is_shown_by(self, row: [Text]) -> Bool {
+  opaque
+  row.size >= 6
+    and row[0] == signed_decimal(@line)
+    and row[1] == @chord.label
+    and row[2] == @chord.root.text()
+    and row[3] == cents.signed(@after.root)
+    and if @conflicts.is_empty() { row.size == 6 } else { row.size == 7 and row[6] == "CONFLICT" }
+}
+
+// The step is that of the chord on this line, and its conflicts are those that a listener hears.
+spec fn Step.sings(self, line: Line, ratios: RatioTable) -> Bool {
+  opaque
+  @line == line.number
+    and Chord.parse(line, ratios) returns chord
+    and identical(@chord, chord)
+    and are_true_to_pitch(@conflicts, @before, @chord, ratios.factors)
 }
 
 pub fn trace_piece(piece: [u8], ratios: RatioTable) -> Text {
+  Trace.of(Source.of(piece), ratios).report()
+}
+
+fn Trace.of(source: Source, ratios: RatioTable) -> Trace {
+  // Every line is sung, once and in order.
+  claim if succeeds {
+    source.unreadable is none
+      and result.steps.size == source.lines.size
+      and every at, step in result.steps { step.sings(source.lines[at], ratios) }
+  }
+
+  // A piece is only refused for a mistake, which is given with its line.
+  claim if fails Mistake(mistake) {
+    source.unreadable == mistake or any at, line in source.lines {
+      line.number == mistake.line and has_mistake(source.lines, at, ratios)
+    }
+  }
+
   var trace = Trace {
     tuning: Tuning.start(),
     rows: [["line", "label", "root", "drift", "slip", "tuned from"]],
   }
 
-  source = Source.of(piece)
-  for line in source.lines {
-    trace.sing(line, Chord.parse(line, ratios)) catch NotSounding { note } {
+  for at, line in source.lines {
+    invariant trace.steps.size == at and trace.tuning.is_over(ratios.factors)
+    invariant every done, step in trace.steps { step.sings(source.lines[done], ratios) }
+    invariant at == 0
+      or (Chord.parse(source.lines[at - 1], ratios) returns last
+        and every part in last.parts { trace.tuning.pitches.has(part.note.key()) })
+
+    chord = Chord.parse(line, ratios)
+    trace.sing(line, chord) catch NotSounding { note } {
       fail line.mistake(
         if trace.last_root is none {
           "{note} can't be held into the first chord"
@@ -37,15 +111,44 @@ pub fn trace_piece(piece: [u8], ratios: RatioTable) -> Text {
         }
       )
     }
+
+    spec step = trace.steps[at]
+    proof next_keeps_factors(step.before, chord, step.after, ratios.factors)
+    proof flagged_exactly_when_pitches_disagree(step.before, chord, step.conflicts, ratios.factors)
   }
 
   if source.unreadable is some(mistake) { fail mistake }
-  trace.report()
+  trace
+}
+
+// The line isn't a chord, or it holds a note that the line before doesn't have.
+spec fn has_mistake(lines: [Line], at: Int, ratios: RatioTable) -> Bool {
+  require 0 <= at < lines.size
+
+  if Chord.parse(lines[at], ratios) returns chord {
+    any part in chord.parts {
+      part.is_held
+        and (at == 0
+          or (Chord.parse(lines[at - 1], ratios) returns last
+            and every other in last.parts { other.note.key() != part.note.key() }))
+    }
+  } else {
+    true
+  }
 }
 
 fn Trace.sing(edit self, line: Line, chord: Chord) {
+  claim succeeds == (old @tuning).can_hold(chord)
+  claim if succeeds {
+    @steps.last() is some(step)
+      and identical(@steps, old @steps + [step])
+      and step.line == line.number
+      and identical(step.chord, chord)
+      and identical(step.before, old @tuning)
+  }
+
   conflicts = find_conflicts(@tuning, chord)
-  @tuning = @tuning.next(chord)
+  tuning = @tuning.next(chord)
 
   source = match chord.first_held() {
     some(part) => "held {part.note}"
@@ -55,9 +158,9 @@ fn Trace.sing(edit self, line: Line, chord: Chord) {
   var row: List<Text> = [
     "{line.number}",
     chord.label,
-    "{chord.root}",
-    cents.signed(@tuning.root),
-    @slip(chord.root).map(slip => cents.signed(slip)) else "",
+    chord.root.text(),
+    cents.signed(tuning.root),
+    @slip(chord.root, tuning.root).map(slip => cents.signed(slip)) else "",
     source,
   ]
   if not conflicts.is_empty() {
@@ -69,15 +172,19 @@ fn Trace.sing(edit self, line: Line, chord: Chord) {
     @conflict_lines.add("line {line.number}: {describe(conflict, chord)}\n")
   }
 
+  @steps = proof_only(
+    @steps + [Step { line: line.number, chord, before: @tuning, after: tuning, conflicts }]
+  )
   @rows.push(row)
   @last_root = chord.root
-  @latest_drifts[chord.root.key()] = @tuning.root
+  @latest_drifts[chord.root.key()] = tuning.root
+  @tuning = tuning
 }
 
 // How far the root has moved since the last chord on it. Part of a drift is just that pure
 // intervals aren't the piano's, and comes back by itself. A slip is pitch that was lost or gained.
-fn Trace.slip(self, root: Note) -> Offset? {
-  @tuning.root.minus(try @latest_drifts.get(root.key()))
+fn Trace.slip(self, root: Note, drift: Offset) -> Offset? {
+  drift.minus(try @latest_drifts.get(root.key()))
 }
 
 fn describe(conflict: Conflict, chord: Chord) -> Text {
