@@ -36,10 +36,24 @@ type Trace {
     and every at, step in @steps { step.is_shown_by(@rows[at + 1]) }
   claim @flagged_chords == @steps.count(step => not step.conflicts.is_empty())
 
+  // Slips are measured from the latest chord on each key.
+  claim every key: PianoKey {
+    identical(@latest_drifts.get(key), latest_drift(@steps, key))
+  }
+
 spec fn ends_at(steps: [Step], tuning: Tuning) -> Bool {
   match steps.last() {
     some(last) => identical(tuning, last.after)
     none => tuning.pitches.is_empty() and every factor: Factor { tuning.root.power(factor) == 0 }
+  }
+}
+
+spec fn latest_drift(steps: [Step], key: PianoKey) -> Offset? {
+  last = try steps.last()
+  if last.chord.root.key() == key {
+    last.after.root
+  } else {
+    latest_drift(steps[..steps.size - 1], key)
   }
 }
 
@@ -184,6 +198,13 @@ fn Trace.sing(edit self, line: Line, chord: Chord) {
 // How far the root has moved since the last chord on it. Part of a drift is just that pure
 // intervals aren't the piano's, and comes back by itself. A slip is pitch that was lost or gained.
 fn Trace.slip(self, root: Note, drift: Offset) -> Offset? {
+  claim match latest_drift(@steps, root.key()) {
+    some(earlier) => result is some(slip) and every factor: Factor {
+      slip.power(factor) == drift.power(factor) - earlier.power(factor)
+    }
+    none => result is none
+  }
+
   drift.minus(try @latest_drifts.get(root.key()))
 }
 
