@@ -24,3 +24,12 @@ test gap {
   offset(999999, 1000000)               => "less than 0.01 cents (1000000/999999)"
   offset(1 << 62, 1).plus(offset(4, 1)) => "76800.00 cents"
 }
+
+// Cents are a sum of large terms that nearly cancel, so this is where rounding could show.
+test "sixteen million steps of the largest terms show no false drift" {
+  var (tiny, comma) = (offset(9223372036854775783, 9223372036854775782), offset(81, 80))
+  for _ in 0..24 { (tiny, comma) = (tiny.plus(tiny), comma.plus(comma)) }
+  expect signed(tiny) == "0.00"
+  expect against_piano(tiny) == "less than 0.01 cents from piano tuning"
+  expect signed(comma) == "+360815665.92"
+}
