@@ -16,8 +16,18 @@ pub fn Line.mistake(self, take message: Text) -> Mistake { Mistake { line: @numb
 pub data Source { lines: List<Line>, unreadable: Mistake? }
 
 pub fn Source.of(file: [u8]) -> Source {
+  spec all = without_mark(file).parts('\n')
+  spec read = if result.unreadable is some(mistake) { mistake.line - 1 } else { all.size }
+  claim 0 <= read <= all.size and has_content_of(result.lines, all[..read])
+  claim if result.unreadable is not none {
+    read < all.size and content_of(read + 1, all[read]) fails
+  }
+
   var lines = List<Line>(), number = 0
-  for bytes in (file.strip_prefix("\u{feff}") else file).split('\n') {
+  for bytes in without_mark(file).split('\n') {
+    invariant 0 <= number <= all.size and _rest.remaining() == all[number..]
+    invariant has_content_of(lines, all[..number])
+
     number += 1
     text = content_of(number, bytes) catch mistake { return Source { lines, unreadable: mistake } }
     if not text.is_empty() { lines.push(Line { number, text }) }
@@ -25,6 +35,24 @@ pub fn Source.of(file: [u8]) -> Source {
 
   Source { lines, unreadable: none }
 }
+
+// The lines are those of `all` that aren't blank, in order and with their own numbers.
+spec fn has_content_of(lines: [Line], all: [[u8]]) -> Bool {
+  (every at in 1..lines.size { lines[at - 1].number < lines[at].number })
+    and (every line in lines {
+      1 <= line.number <= all.size
+        and content_of(line.number, all[line.number - 1]) returns text
+        and text == line.text
+        and not text.is_empty()
+    })
+    and every at, bytes in all {
+      content_of(at + 1, bytes) returns text
+        and (text.is_empty() or any line in lines { line.number == at + 1 })
+    }
+}
+
+// Drops a byte-order mark.
+fn without_mark(file: [u8]) -> [u8] { file.strip_prefix("\u{feff}") else file }
 
 fn content_of(line: Int, bytes: [u8]) -> Str {
   // Taken as a space, a line break would run several chords together, or hide them in a comment.
