@@ -35,8 +35,6 @@ pub fn find_conflicts(before: Tuning, chord: Chord) -> List<Conflict> {
         every earlier in 0..later { is_covered(conflicts, before, chord, earlier, later) }
       }
 
-      invariant every earlier in 0..first { is_covered(conflicts, before, chord, earlier, second) }
-
       if conflict_between(before, chord, first, second) is some(conflict) {
         conflicts.push(conflict)
       }

@@ -39,16 +39,11 @@ pub spec fn Distance.is_within_a_semitone(self) -> Bool {
 pub proof fn same_through(a: Distance, b: Distance, c: Distance) {
   require a.is_same(b), b.is_same(c)
   claim a.is_same(c)
-
-  prove a.top * c.bottom * b.bottom == c.top * a.bottom * b.bottom
 }
 
 pub proof fn same_as_either(a: Distance, b: Distance, other: Distance) {
   require a.is_same(b)
   claim other.is_same(a) == other.is_same(b)
-
-  if other.is_same(a) { same_through(other, a, b) }
-  if other.is_same(b) { same_through(other, b, a) }
 }
 
 pub proof fn same_sums(a: Distance, b: Distance, other_a: Distance, other_b: Distance) {

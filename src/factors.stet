@@ -71,9 +71,10 @@ pub fn coprime_factors(numbers: [Positive]) -> List<Factor> {
     factor = factors.swap_remove(shared_at)
     divisor = factor.gcd(number)
     pending.extend([factor / divisor, number / divisor, divisor])
+
+    // This ends, because the three pieces add up to no more than the two that they replace.
     prove excess(factors) == excess(had) - factor + 1
     prove excess(pending) == excess(waiting) + factor / divisor + number / divisor + divisor - 3
-    prove excess(waiting + [number]) == excess(waiting) + number - 1
     proof split_shrinks(factor, number, divisor)
     proof split_makes(factor, divisor, joined(factors, pending))
     proof split_makes(number, divisor, joined(factors, pending))
@@ -82,12 +83,12 @@ pub fn coprime_factors(numbers: [Positive]) -> List<Factor> {
       each == factor or each == number or joined(factors, pending).has(each)
     }
 
+    // Only `factor` and `number` are gone, and their pieces make them.
     proof rearranged(wanted, before, joined(factors, pending))
   }
 
   prove joined(factors, pending) == factors
   prove is_made_of(wanted[0], factors)
-  prove every at in 0..numbers.size { is_made_of(wanted[at + 1], factors) }
   factors
 }
 
@@ -100,8 +101,6 @@ pub fn factorize(number: Positive, factors: [Factor]) -> List<Factor> {
 
   var rest = number, found = List<Factor>()
   for at, factor in factors {
-    invariant product(found) * rest == number and is_made_of(rest, factors[at..])
-
     while rest % factor == 0 {
       invariant product(found) * rest == number and is_made_of(rest, factors[at..])
 

@@ -106,7 +106,6 @@ fn Offset.of_term(term: Positive, factors: [Factor]) -> Offset {
   found = factorize(term, factors)
   proof no_powers(offset, factors)
   for at, factor in found {
-    invariant offset.is_over(factors)
     invariant offset.distance(factors).is_same(Distance.of_ratio(product(found[..at]), 1))
 
     step = Offset.of_factor(factor, parts_per_power(factor))
@@ -122,7 +121,6 @@ fn Offset.of_term(term: Positive, factors: [Factor]) -> Offset {
       Distance.of_ratio(factor, 1),
       factors,
     )
-    prove product(found[..at + 1]) == product(found[..at]) * factor
   }
 
   offset

@@ -126,7 +126,10 @@ fn Trace.of(source: Source, ratios: RatioTable) -> Trace {
       )
     }
 
+    // The new step is tuned from the one before, so the lemmas about one chord apply to it.
     spec step = trace.steps[at]
+    prove step.is_tuned() and step.before.can_hold(chord)
+    prove identical(step.after, step.before.next(chord)) by { unfold step.is_tuned() }
     proof next_keeps_factors(step.before, chord, step.after, ratios.factors)
     proof flagged_exactly_when_pitches_disagree(step.before, chord, step.conflicts, ratios.factors)
   }

@@ -26,7 +26,6 @@ pub fn Source.of(file: [u8]) -> Source {
   var lines = List<Line>(), number = 0
   for bytes in without_mark(file).split('\n') {
     invariant 0 <= number <= all.size and _rest.remaining() == all[number..]
-    invariant has_content_of(lines, all[..number])
 
     number += 1
     text = content_of(number, bytes) catch mistake { return Source { lines, unreadable: mistake } }

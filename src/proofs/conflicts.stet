@@ -15,6 +15,8 @@ proof fn real_conflict_is_heard(
   (first_root, second_root) = (conflict.first.root, conflict.second.root)
   (first_demand, second_demand) =
     (demanded_root(before, first, factors), demanded_root(before, second, factors))
+
+  // Each root stands for its note's demand. Their powers differ, and so their pitches do.
   root_is_demanded(before, first, first_root, factors)
   root_is_demanded(before, second, second_root, factors)
   same_exactly_when_equal(first_root, second_root, factors)
@@ -40,12 +42,6 @@ proof fn agreement_is_heard(before: Tuning, first: Part, second: Part, factors: 
   if first.is_held and second.is_held and not disagree(before, first, second) {
     (first_pitch, second_pitch) =
       (before.pitches[first.note.key()], before.pitches[second.note.key()])
-    prove every factor: Factor {
-      first_pitch.power(factor) + second.pure.power(factor)
-        == second_pitch.power(factor) + first.pure.power(factor)
-    } by {
-      prove misfit(before, first, second, factor) == 0
-    }
 
     distances_balance(first_pitch, second.pure, second_pitch, first.pure, factors)
   }

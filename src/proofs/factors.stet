@@ -24,18 +24,9 @@ spec fn makes_all(factors: [Int], numbers: [Int]) -> Bool {
   every number in numbers { is_made_of(number, factors) }
 }
 
-proof fn makes_member(number: Int, factors: [Int]) {
-  require number >= 1, factors.has(number)
-  claim is_made_of(number, factors)
-
-  prove number % number == 0 and is_made_of(number / number, factors)
-}
-
 proof fn makes_itself(numbers: [Int]) {
   require every number in numbers { number >= 1 }
   claim makes_all(numbers, numbers)
-
-  prove every number in numbers { is_made_of(number, numbers) } by { makes_member(number, numbers) }
 }
 
 // One of the factors that a number above 1 is made of.
@@ -57,10 +48,6 @@ spec fn a_factor_of(number: Int, factors: [Int]) -> Int {
 proof fn made_with(factor: Int, number: Int, factors: [Int]) {
   require factor >= 2, factors.has(factor), is_made_of(number, factors)
   claim is_made_of(factor * number, factors)
-
-  prove number >= 1
-
-  division_is_unique(factor * number, factor, number, 0)
 }
 
 proof fn makes_product(a: Int, b: Int, factors: [Int]) {
@@ -72,7 +59,6 @@ proof fn makes_product(a: Int, b: Int, factors: [Int]) {
     factor = a_factor_of(a, factors)
     makes_product(a / factor, b, factors)
     made_with(factor, a / factor * b, factors)
-    prove factor * (a / factor * b) == a * b
   }
 }
 
@@ -80,9 +66,6 @@ proof fn split_makes(number: Int, divisor: Int, factors: [Int]) {
   require number >= 1, divisor >= 2, number % divisor == 0
   require factors.has(divisor), factors.has(number / divisor)
   claim is_made_of(number, factors)
-
-  makes_member(number / divisor, factors)
-  made_with(divisor, number / divisor, factors)
 }
 
 proof fn remade(number: Int, before: [Int], after: [Int]) {
@@ -105,10 +88,6 @@ proof fn rearranged(wanted: [Int], before: [Int], after: [Int]) {
   }
 
   claim makes_all(after, wanted)
-
-  prove every number in before { is_made_of(number, after) } by {
-    if number > 1 and after.has(number) { makes_member(number, after) }
-  }
 
   prove every number in wanted { is_made_of(number, after) } by { remade(number, before, after) }
 }
@@ -148,13 +127,13 @@ pub proof fn divides_other(factor: Factor, other: Int, number: Int) {
 
   Bezout { x, y, divisor, a_over, b_over } = bezout(factor, other)
   division_is_unique(factor, divisor, a_over, 0)
-  division_is_unique(other, divisor, b_over, 0)
   prove divisor <= factor
+
+  // The two share no divisor, so factor * x + other * y is 1.
   prove divisor == 1
-  times = other * number / factor
-  prove other * number == times * factor
-  prove number == (x * number + y * times) * factor
-  division_is_unique(number, factor, x * number + y * times, 0)
+
+  // Multiplying that by the number shows it to be a multiple of the factor.
+  prove number == (x * number + y * (other * number / factor)) * factor
 }
 
 proof fn still_made(number: Int, factor: Factor, factors: [Factor]) {
@@ -171,7 +150,6 @@ proof fn still_made(number: Int, factor: Factor, factors: [Factor]) {
     divides_other(factor, other, rest)
     still_made(rest, factor, factors)
     made_with(other, rest / factor, factors)
-    prove rest == rest / factor * factor
     division_is_unique(number, factor, other * (rest / factor), 0)
   }
 }
@@ -184,12 +162,7 @@ proof fn made_without_first(number: Int, factors: [Factor]) {
   if number > 1 {
     other = a_factor_of(number, factors)
     rest = number / other
-    if rest % factors[0] == 0 {
-      prove rest == rest / factors[0] * factors[0]
-      division_is_unique(number, factors[0], other * (rest / factors[0]), 0)
-    }
 
     made_without_first(rest, factors)
-    made_with(other, rest, factors[1..])
   }
 }

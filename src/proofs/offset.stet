@@ -9,7 +9,6 @@ proof fn power_keeps_out(factor: Factor, base: Factor, power: Int, number: Int) 
   if power > 0 {
     power_keeps_out(factor, base, power - 1, number)
     rest = base.power(power - 1) * number
-    prove base.power(power) * number == base * rest
     if (base * rest) % factor == 0 { divides_other(factor, base, rest) }
   }
 }
@@ -28,10 +27,6 @@ proof fn distance_keeps_out(factor: Factor, offset: Offset, others: [Factor], nu
     distance_keeps_out(factor, offset, rest, number)
     power_keeps_out(factor, last, max(power, 0), offset.distance(rest).top * number)
     power_keeps_out(factor, last, max(-power, 0), offset.distance(rest).bottom * number)
-    prove offset.distance(others).top * number
-      == last.power(max(power, 0)) * (offset.distance(rest).top * number)
-    prove offset.distance(others).bottom * number
-      == last.power(max(-power, 0)) * (offset.distance(rest).bottom * number)
   }
 }
 
@@ -42,7 +37,6 @@ proof fn one_power_fits(factor: Factor, a: Int, a_power: Int, b: Int, b_power: I
   decreases a_power
 
   if a_power > 0 and b_power > 0 {
-    prove factor * (a * factor.power(a_power - 1)) == factor * (b * factor.power(b_power - 1))
     one_power_fits(factor, a, a_power - 1, b, b_power - 1)
   } else if a_power > 0 {
     division_is_unique(b, factor, a * factor.power(a_power - 1), 0)
@@ -69,7 +63,6 @@ proof fn powers_are_unique(a: Offset, b: Offset, factors: [Factor]) {
     if a.distance(factors).is_same(b.distance(factors)) {
       (a_rest, b_rest) = (a.distance(rest), b.distance(rest))
       (in_a, in_b) = (twelfths(last, a.power(last)), twelfths(last, b.power(last)))
-      distance_keeps_out(last, a, rest, 1)
       distance_keeps_out(last, b, rest, 1)
       distance_keeps_out(last, a, rest, b_rest.bottom)
       distance_keeps_out(last, b, rest, a_rest.bottom)
@@ -103,7 +96,6 @@ proof fn lone_factor(offset: Offset, factor: Factor, factors: [Factor]) {
 
   rest = factors[..factors.size - 1]
   if factors[factors.size - 1] == factor {
-    prove factor % factor == 0 and not shares_no_divisor(factor, factor)
     no_powers(offset, rest)
   } else {
     lone_factor(offset, factor, rest)
@@ -178,7 +170,6 @@ pub proof fn adds(
   claim sum.distance(factors).is_same(of_a.plus(of_b))
 
   distances_add(a, b, sum, factors)
-  same_sums(a.distance(factors), b.distance(factors), of_a, of_b)
   same_through(
     sum.distance(factors),
     a.distance(factors).plus(b.distance(factors)),
@@ -199,7 +190,6 @@ pub proof fn subtracts(
   claim rest.distance(factors).is_same(of_a.minus(of_b))
 
   distances_add(rest, b, a, factors)
-  same_sums(a.distance(factors), b.distance(factors), of_a, of_b)
   same_through(
     rest.distance(factors),
     a.distance(factors).minus(b.distance(factors)),

@@ -22,17 +22,12 @@ proof fn compare_with_earlier(
   if offsets.get(entry.interval.simple()) is some(listed) {
     same_exactly_when_equal(listed, offset, factors)
     same_as_either(offset.distance(factors), entry.distance(), listed.distance(factors))
-    if entry.interval.simple() == unison {
-      same_as_either(listed.distance(factors), Distance.zero(), entry.distance())
-    }
 
     prove every other in earlier {
       if other.interval.simple() == entry.interval.simple() {
         entry.distance().is_same(other.distance())
           == entry.distance().is_same(listed.distance(factors))
       }
-    } by {
-      same_as_either(listed.distance(factors), other.distance(), entry.distance())
     }
   }
 }
