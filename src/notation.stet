@@ -105,7 +105,12 @@ pub spec fn Interval.on_the_piano(self) -> Int {
 }
 
 // The interval without its whole octaves, so that a ninth becomes a second.
-pub fn Interval.simple(self) -> Interval { Interval { ..self, degree: (@degree - 1) % 7 + 1 } }
+pub fn Interval.simple(self) -> Interval {
+  claim result.degree <= 7 and (@degree - result.degree) % 7 == 0
+  claim @on_the_piano() == result.on_the_piano() + (@degree - result.degree) / 7 * 12
+
+  Interval { ..self, degree: (@degree - 1) % 7 + 1 }
+}
 
 // The simple interval from `root` up to `note`.
 pub fn Interval.between(root: Note, note: Note) -> Interval {

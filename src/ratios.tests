@@ -29,11 +29,12 @@ test mistake_in {
   "M3 = 4/5"            => "1: 4/5 is more than a semitone from the piano's M3"
   "P5 = 4/3"            => "1: 4/3 is more than a semitone from the piano's P5"
   "M2 = 9/8\nM9 = 20/9" => "2: M9 = 20/9 contradicts an earlier line's ratio for M2"
+  "P15 = 401/100"       => "1: unisons and octaves are always pure, so P15 can't be 401/100"
   "P8 = 201/100"        => "1: unisons and octaves are always pure, so P8 can't be 201/100"
 }
 
 test "a ratio is two whole numbers above 0" {
-  ratio = each("", "5", "1.25", "5/0", "0/4", "-5/-4", "5/4/3", "9223372036854775808/4")
+  ratio = each("", "5", "1.25", "5/0", "0/4", "-5/-4", "+5/4", "5/4/3", "9223372036854775808/4")
   expect mistake_in("M3 = {ratio}").starts_with("1: '{ratio}' isn't a ratio")
 }
 
