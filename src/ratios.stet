@@ -38,6 +38,11 @@ fn read_entries(source: Source) -> (List<Entry>, Mistake?) {
       and every at, line in source.lines { result.0[at] == parse_entry(line) }
   }
 
+  // And no mistake is made up.
+  claim if result.1 is not none {
+    source.unreadable is not none or any line in source.lines { parse_entry(line) fails }
+  }
+
   var entries = List<Entry>()
   for line in source.lines {
     entries.push(parse_entry(line) catch mistake { return (entries, mistake) })

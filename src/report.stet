@@ -219,6 +219,8 @@ fn describe(conflict: Conflict, chord: Chord) -> Text {
 }
 
 fn Trace.report(self) -> Text {
+  claim fails == @steps.is_empty()
+
   last_root = @last_root else fail NoChords {}
   var report = unicode.format_table(@rows, [:right, :left, :left, :right, :right])
   report.add("\nThe last root, {last_root}, is {cents.against_piano(@tuning.root)}.\n")
