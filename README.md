@@ -59,16 +59,45 @@ command line or a file that can't be read, and 3 if the report couldn't be writt
 ## What's proved, and what's tested
 A pitch is kept exactly, as powers of the factors of your ratios, and is rounded only to be printed.
 
-**Proved** of those powers, for every chord that gets tuned:
-- A held note keeps exactly the same pitch, and every other note is exactly its interval above the
-  root. The first held note fixes the root, and with nothing held the drift doesn't change.
-- Every pair of held notes that disagree is found, with its exact gap, and no other pair is. So a
-  chord has a conflict exactly when one of its notes is out of tune.
-- Tuning refuses a chord only if it holds a note that the chord before doesn't have.
+**Proved,** for every table and piece, however long:
+- **No line is skipped.** Each line that has more than space and a comment is read, in order and
+  with its own number, or else the run stops at a mistake.
+- **The table is yours.** Each interval is tuned by exactly the ratio that was read for it, and no
+  other interval has a ratio, but for the pure unison. A table whose lines can all be read is
+  refused exactly when a ratio is more than a semitone out, bends an octave or contradicts another.
+- **A chord is what you wrote.** Its root is the first note, and none is lost or added. A note is
+  held exactly when it has a `~`, and its interval is the table's from the root. A piece that has
+  chords is only refused at a line that has a mistake.
+- **Each chord is tuned from the one just before it,** and the first from the piano. A held note
+  keeps exactly the same pitch, and every other note is exactly its interval above the root. The
+  note with the first `~` fixes the root, and with nothing held the drift doesn't change.
+- **Equal pitches have equal powers,** and different pitches never do. The factors share no divisor
+  and make every ratio, so the powers stand for exact fractions, and no rounding builds up in them.
+- **A chord's row is flagged exactly when two of its held notes disagree** as such fractions,
+  however slightly. That's exactly when one of its notes is out of tune. Every such pair is found,
+  with its exact gap, and no other pair is.
+- **Each chord has one row,** with its own line, label, root and drift. A slip is worked out from
+  the latest chord on the same key.
 
-**Only tested:** reading the files, turning ratios into powers (so that equal pitches have equal
-powers), passing each chord's tuning to the next, turning powers into cents, slips, and the printed
-report. Generated pieces are compared with a separate model that multiplies exact fractions. A piece
-of a million chords sinks 125,000 commas and comes back to exactly 0, in about two seconds.
+The proofs start once a line's comment and label are cut off, and its notes, intervals and numbers
+are read. They stop before a pitch is rounded to cents, and before the rows are laid out. They don't
+cover a run that overflows or runs out of memory. src/distance.stet says what they mean by a pitch.
 
-**Checked as it runs:** that no power overflows, and that each ratio splits wholly into its factors.
+**Only tested:**
+- Cutting off comments and labels, refusing other line breaks, and reading names and numbers. Every
+  note's name and key is tried, with every interval between two notes.
+- That the earliest mistake is the one reported, the line that's given for one in the table, and
+  the words of each message.
+- Turning powers into cents, and a gap into a ratio. Cents are worked out afresh for each row, in
+  floating point, and are tested after sixteen million steps. With 19-digit terms, their last place
+  could be off after some hundreds of millions. A pitch that's exactly the piano's still shows 0.00.
+- The rest of the printed report: its layout, the slip and "tuned from" columns, the last root, and
+  the lines that describe conflicts.
+- The command line, passing the files to the proved code, and the exit codes.
+
+Whole reports are compared with a separate model that multiplies exact fractions (src/model.tests).
+It draws doubled notes, double sharps and flats, labels, comments, terms of up to 63 bits, and
+mistakes in both files. A piece of a million chords sinks 125,000 commas and comes back to exactly
+0, in about two seconds.
+
+**Checked as it runs:** that no power overflows.
