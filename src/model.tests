@@ -72,8 +72,8 @@ pub data Bend { syntonic: Commas, septimal: Commas, terms: Terms, is_compound: B
 // `name` is how the table spells the interval.
 pub data ModelRatio { name: Text, octaves: Int, top: Int, bottom: Int, semitones: Int }
 
-// Returns the ratio of each interval between two notes, by its number of fifths.
-pub fn ratio_table(bends: [Bend; 69]) -> Map<Int, ModelRatio> {
+// Returns the ratio of each of the 69 intervals between two notes, by its number of fifths.
+pub fn ratio_table(bends: [Bend]) -> Map<Int, ModelRatio> {
   var table = Map<Int, ModelRatio>()
   for at, bend in bends { table[at - 34] = bent_ratio(at - 34, bend) }
   table

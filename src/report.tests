@@ -1,5 +1,4 @@
 // Compares whole reports with the model's.
-import arrays
 import ./model { Bend, ChordTypo, ModelPiece, ModelRatio, TableTypo }
 
 // Each table gets many pieces, since few of them have the rarer kinds of gap and ending.
@@ -13,7 +12,7 @@ fn piece_file(chords: [model.Written]) -> List<u8> {
   chords.flat_map(chord => chord.lines(chord.notes()))
 }
 
-fn check_reports(bends: [Bend; 69], pieces: Pieces) {
+fn check_reports(bends: [Bend], pieces: Pieces) {
   table = model.ratio_table(bends)
   ratios = RatioTable.parse(table_file(table))
   for piece in pieces {
@@ -28,11 +27,11 @@ test "the report matches a model with exact fractions" (bends: [Bend; 69], piece
 
 // With no bends by commas, held notes often agree exactly, or miss by very little.
 test "so it does with large terms alone" (bends: [Bend; 69], pieces: Pieces) {
-  check_reports(arrays.map(bends, bend => Bend { ..bend, syntonic: 0, septimal: 0 }), pieces)
+  check_reports(bends.map(bend => Bend { ..bend, syntonic: 0, septimal: 0 }), pieces)
 }
 
 test "so it does with small terms" (bends: [Bend; 69], pieces: Pieces) {
-  check_reports(arrays.map(bends, bend => Bend { ..bend, terms: :lowest }), pieces)
+  check_reports(bends.map(bend => Bend { ..bend, terms: :lowest }), pieces)
 }
 
 // The report, or the mistake with its line.
