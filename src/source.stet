@@ -60,7 +60,9 @@ fn content_of(line: Int, bytes: [u8]) -> Str {
     fail Mistake { line, message: "lines have to end with LF or CR LF, and not CR alone" }
   }
 
-  if other_line_breaks.any(line_break => line_bytes.contains(line_break)) {
+  // Most lines are printable ASCII, and needn't be searched for each of the others.
+  is_printable = line_bytes.all(byte => byte is ' '..='~')
+  if not is_printable and other_line_breaks.any(line_break => line_bytes.contains(line_break)) {
     fail Mistake { line, message: "lines have to end with LF or CR LF, and not another line break" }
   }
 
