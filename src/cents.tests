@@ -1,8 +1,15 @@
 import ./factors { Positive, coprime_factors }
 import ./offset { Ratio }
 
-fn offset(top: Positive, bottom: Positive) -> Offset {
-  Offset.of(Ratio { top, bottom }, 0, coprime_factors([top, bottom]))
+fn offset(top: Positive, bottom: Positive, semitones: Int = 0) -> Offset {
+  Offset.of(Ratio { top, bottom }, semitones, coprime_factors([top, bottom]))
+}
+
+// Where that many such steps lead.
+fn times(step: Offset, count: Int) -> Offset {
+  if count == 0 { return Offset.zero() }
+  twice = times(step.plus(step), count / 2)
+  if count % 2 == 0 { twice } else { twice.plus(step) }
 }
 
 test signed {
@@ -32,4 +39,11 @@ test "sixteen million steps of the largest terms show no false drift" {
   expect signed(tiny) == "0.00"
   expect against_piano(tiny) == "less than 0.01 cents from piano tuning"
   expect signed(comma) == "+360815665.92"
+}
+
+// These were worked out with 60 digits. Each is just short of the next hundredth's half.
+test "the last place is right after a long run of one interval" {
+  expect signed(times(offset(9223372036854775783, 6148914691236517183, 7), 23_111)) == "+45182.02"
+  expect signed(times(offset(1498307, 1000000, 7), 106_104)) == "-9.42"
+  expect signed(times(offset(80, 81), 200_206)) == "-4305688.21"
 }
