@@ -1,4 +1,6 @@
+import big { Integer }
 import ./factors { Positive, coprime_factors }
+import ./model
 import ./offset { Ratio }
 
 fn offset(top: Positive, bottom: Positive, semitones: Int = 0) -> Offset {
@@ -46,4 +48,22 @@ test "the last place is right after a long run of one interval" {
   expect signed(times(offset(9223372036854775783, 6148914691236517183, 7), 23_111)) == "+45182.02"
   expect signed(times(offset(1498307, 1000000, 7), 106_104)) == "-9.42"
   expect signed(times(offset(80, 81), 200_206)) == "-4305688.21"
+}
+
+type Semitones = Int where 0 <= it <= 24
+data Step { top: Positive, bottom: Positive, semitones: Semitones }
+
+// The steps are repeated up to 3^22 times, which is over thirty billion.
+test "a drift is its true value to the nearest hundredth, at every length" (steps: [Step; 3]) {
+  factors = coprime_factors(steps.flat_map(step => [step.top, step.bottom]))
+  var drift = Offset.zero(), cents = Integer.from_int(0)
+  for Step { top, bottom, semitones } in steps {
+    drift = drift.plus(Offset.of(Ratio { top, bottom }, semitones, factors))
+    cents = cents.add(model.fine_cents(top, bottom, semitones))
+  }
+
+  for _ in 0..=22 {
+    expect signed(drift) == model.fine_drift(cents)
+    (drift, cents) = (times(drift, 3), cents.mul_int(3))
+  }
 }

@@ -1,6 +1,6 @@
 // A slow model of the program, which multiplies fractions of any size. It shares no code with the
 // program, and finds its notes and intervals on the line of fifths.
-import big { Nat }
+import big { Integer, Nat }
 
 // Notes and intervals.
 
@@ -34,8 +34,8 @@ fn Sound.times(self, step: Sound, count: Int = 1) -> Sound {
   (top, bottom) = (@top.mul(up.pow(count.abs())), @bottom.mul(down.pow(count.abs())))
   common = top.gcd(bottom)
   Sound {
-    top: top.div_rem(common)?.quotient else panic("no term is 0"),
-    bottom: bottom.div_rem(common)?.quotient else panic("no term is 0"),
+    top: quotient(top, common),
+    bottom: quotient(bottom, common),
     semitones: @semitones + step.semitones * count,
   }
 }
@@ -52,6 +52,43 @@ fn Sound.cents(self) -> F64 {
 fn Sound.drift(self) -> Text {
   text = @cents().to_fixed(2)
   if text.trim_prefix("-") == "0.00" { "0.00" } else if @cents() > 0.0 { "+{text}" } else { text }
+}
+
+// Pieces that are too long for fractions. Their cents come from a series, to 300 binary places.
+
+// The natural logarithm of a ratio from 1 to 2, which is 2 * (x + x^3/3 + x^5/5 + ...).
+fn natural_log(top: Nat, bottom: Nat) -> Nat {
+  (below, above) = (top.checked_sub(bottom) else panic("it's at least 1"), top.add(bottom))
+  var sum = Nat.zero(), power = quotient(below.shl(301), above), odd: u64 = 1
+  while not power.is_zero() {
+    sum = sum.add(quotient(power, Nat.from_u64(odd)))
+    power = quotient(power.mul(below.pow(2)), above.pow(2))
+    odd += 2
+  }
+
+  sum
+}
+
+fn quotient(a: Nat, b: Nat) -> Nat { a.div_rem(b)?.quotient else panic("no term is 0") }
+
+fn octaves_in(term: Int) -> Integer {
+  (one, number) = (Nat.from_u64(1), Nat.from_u64(u64(term)))
+  whole = number.bit_length() - 1
+  rest = quotient(natural_log(number, one.shl(whole)).shl(300), natural_log(one.shl(1), one))
+  Integer.from_int(whole).shl(300).add(rest.to_integer())
+}
+
+// How many cents wider the ratio is than the piano's semitones, times 2^300.
+pub fn fine_cents(top: Int, bottom: Int, semitones: Int) -> Integer {
+  sung = octaves_in(top).sub(octaves_in(bottom)).mul_int(1200)
+  sung.sub(Integer.from_int(100 * semitones).shl(300))
+}
+
+// How a sum of `fine_cents` should be shown.
+pub fn fine_drift(cents: Integer) -> Text {
+  size = cents.abs().mul_int(200).shr(300).add_int(1).shr(1).to_int() else panic("it's too far")
+  sign = if size == 0 { "" } else if cents.sign() < 0 { "-" } else { "+" }
+  "{sign}{size / 100}.{(size % 100).zero_pad(2)}"
 }
 
 // The table.
