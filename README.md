@@ -88,9 +88,8 @@ cover a run that overflows or runs out of memory. src/distance.stet says what th
   note's name and key is tried, with every interval between two notes.
 - That the earliest mistake is the one reported, the line that's given for one in the table, and
   the words of each message.
-- Turning powers into cents, and a gap into a ratio. Cents are worked out afresh for each row, in
-  floating point, and are tested after sixteen million steps. With 19-digit terms, their last place
-  could be off after some hundreds of millions. A pitch that's exactly the piano's still shows 0.00.
+- Turning powers into cents, and a gap into a ratio. Each figure is worked out afresh, to the
+  nearest hundredth of a cent, and is tested after as many as thirty billion steps.
 - The rest of the printed report: its layout, the slip and "tuned from" columns, the last root, and
   the lines that describe conflicts.
 - The command line, passing the files to the proved code, and the exit codes.

@@ -50,11 +50,11 @@ test "the last place is right after a long run of one interval" {
   expect signed(times(offset(80, 81), 200_206)) == "-4305688.21"
 }
 
-type Semitones = Int where 0 <= it <= 24
+type Semitones = Int where -756 <= it <= 756  // A ratio spans at most 63 octaves.
 data Step { top: Positive, bottom: Positive, semitones: Semitones }
 
 // The steps are repeated up to 3^22 times, which is over thirty billion.
-test "a drift is its true value to the nearest hundredth, at every length" (steps: [Step; 3]) {
+fn check_drifts(steps: [Step]) {
   factors = coprime_factors(steps.flat_map(step => [step.top, step.bottom]))
   var drift = Offset.zero(), cents = Integer.from_int(0)
   for Step { top, bottom, semitones } in steps {
@@ -66,4 +66,16 @@ test "a drift is its true value to the nearest hundredth, at every length" (step
     expect signed(drift) == model.fine_drift(cents)
     (drift, cents) = (times(drift, 3), cents.mul_int(3))
   }
+}
+
+test "a drift is its true value to the nearest hundredth, at every length" (steps: [Step; 3]) {
+  check_drifts(steps)
+}
+
+// As in a real table, where the drift is far smaller than the terms that it's summed from.
+test "so it is when each ratio is near the piano's" (steps: [Step; 3]) {
+  check_drifts(steps.map(step => {
+    semitones = (12.0 * (F64(step.top) / F64(step.bottom)).log2()).round()
+    Step { ..step, semitones: semitones.to_int_clamped(-756, 756) }
+  }))
 }

@@ -1,10 +1,14 @@
 // Exact distances from piano tuning. Nothing here is rounded but the result of `cents`.
 part proofs/offset
 
+import big { Integer }
 import ./distance { Distance, powers_add, regroup, same_sums, same_through }
 import ./factors {
   Factor, Positive, are_coprime, divides_other, factorize, is_made_of, product, shares_no_divisor,
 }
+import ./logs { fine_log2, log_places }
+
+pub type Cents = Decimal(2)
 
 pub data Ratio { top: Positive, bottom: Positive }
 
@@ -164,15 +168,36 @@ pub fn Offset.is_same(self, other: Offset) -> Bool {
     and other.powers.all((factor, power) => @power(factor) == power)
 }
 
-// This is only for showing. The factors are sorted so that one pitch always gives one number.
-pub fn Offset.cents(self) -> F64 {
-  var cents = 0.0
-  for factor in @powers.keys().sorted() {
-    cents += F64(@power(factor)) * (F64(1200 / parts_per_power(factor)) * F64(factor).log2())
+// The nearest hundredth of a cent, which is only for showing.
+pub fn Offset.cents(self) -> Cents { Cents.units(@hundredths_by_floats() else @fine_hundredths()) }
+
+// Floats are quick, but their error grows with the powers. Returns none if it could matter.
+fn Offset.hundredths_by_floats(self) -> Int? {
+  var sum = 0.0, size = 0.0
+  for factor, power in @powers {
+    term = F64(power) * F64(hundredths_per_log(factor)) * F64(factor).log2()
+    sum += term
+    size += term.abs()
   }
 
-  cents
+  // Each term is rounded a few times as it's worked out, and once more as it's added.
+  doubt = size * F64(@powers.size + 8) * F64.epsilon()
+  (least, most) = ((sum - doubt).round(), (sum + doubt).round())
+  if least == most { least.to_int() } else { none }
 }
+
+fn Offset.fine_hundredths(self) -> Int {
+  var sum = Integer.from_int(0)
+  for factor, power in @powers {
+    sum = sum.add(fine_log2(factor).to_integer().mul_int(hundredths_per_log(factor)).mul_int(power))
+  }
+
+  halves = sum.shr(log_places - 1)
+  halves.add_int(1).shr(1).to_int() else panic("no piece that fits in memory drifts so far")
+}
+
+// An octave has 120,000 hundredths of a cent.
+fn hundredths_per_log(factor: Factor) -> Int { 120_000 / parts_per_power(factor) }
 
 // The offset's size as a ratio in lowest terms, with the larger term on top. Returns none if it
 // isn't a ratio of whole numbers, or if those don't fit in an Int.

@@ -2,15 +2,17 @@ fn offset(top: Positive, bottom: Positive, semitones: Int) -> Offset {
   Offset.of(Ratio { top, bottom }, semitones, [2, 3, 5, 7])
 }
 
-fn cents_text(top: Positive, bottom: Positive, semitones: Int) -> Text {
-  offset(top, bottom, semitones).cents().to_fixed(4)
+fn cents_of_a_hundred(top: Positive, bottom: Positive, semitones: Int) -> Text {
+  var total = Offset.zero()
+  for _ in 0..100 { total = total.plus(offset(top, bottom, semitones)) }
+  total.cents().text()
 }
 
-test cents_text {
-  3, 2, 7  => "1.9550"
-  5, 4, 4  => "-13.6863"
-  7, 4, 10 => "-31.1741"
-  2, 1, 12 => "0.0000"
+test cents_of_a_hundred {
+  3, 2, 7  => "195.50"
+  5, 4, 4  => "-1368.63"
+  7, 4, 10 => "-3117.41"
+  2, 1, 12 => "0.00"
 }
 
 test "a major and a minor third make exactly a fifth" {
@@ -40,5 +42,5 @@ test "many steps that cancel leave exactly nothing" {
   for _ in 0..1000 { total = total.plus(offset(5, 4, 4)).plus(offset(6, 5, 3)) }
   for _ in 0..1000 { total = total.minus(offset(3, 2, 7)) }
   expect total.is_same(Offset.zero())
-  expect total.cents() == 0.0
+  expect total.cents() == 0
 }

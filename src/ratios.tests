@@ -2,7 +2,7 @@ import ./source { Mistake }
 
 fn cents_of(table: Str, name: Str) -> Text? {
   interval = Interval.parse(name) else panic("not an interval")
-  RatioTable.parse(table).offset_of(interval).map(offset => offset.cents().to_fixed(2))
+  RatioTable.parse(table).offset_of(interval).map(offset => offset.cents().text())
 }
 
 test cents_of {

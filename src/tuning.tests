@@ -14,7 +14,7 @@ fn sing(piece: Str) -> Tuning {
   tuning
 }
 
-fn final_drift(piece: Str) -> Text { sing(piece).root.cents().to_fixed(2) }
+fn final_drift(piece: Str) -> Text { sing(piece).root.cents().text() }
 
 test final_drift {
   "C E G"                                  => "0.00"
