@@ -79,6 +79,18 @@ test "a conflict is flagged, and the piece goes on from the first held note" wit
   })
 }
 
+test "a pasted table and piece may have no-break spaces and tabs" with scenarios {
+  with_tool(() => {
+    scenarios.write_file("pasted", "M3\u{a0}=\u{a0}5/4")
+    expect run_command("pasted -", input: "12\tAmen\u{a0}: C E") == printed("""
+      line  label    root  drift  slip  tuned from
+         1  12 Amen  C      0.00        the piano
+
+      The last root, C, is exactly at piano tuning.
+      """)
+  })
+}
+
 test "a mistake is reported with its file and line, and nothing else is printed" with scenarios {
   with_tool(() => {
     expect run_command("sinking just")
