@@ -96,3 +96,16 @@ test "a missing interval is never worked out from the others" (
   table.retain((fifths, _) => fifths != missing)
   expect outcome(table_file(table), piece_file(chords)) == expected
 }
+
+test "every kind of space that doesn't break the line is as good as a plain one" (
+  bends: [Bend; 69],
+  piece: ModelPiece,
+) {
+  (table, chords) = (model.ratio_table(bends), model.write_out(piece))
+  ratios = table.map((_, ratio) => " {ratio.name} = {ratio.top} / {ratio.bottom} ").join("\n")
+  notes = piece_file(chords).utf8_lossy()
+  expected = model.report(table, chords)
+  for space in "\t\u{a0}\u{1680}\u{2003}\u{2009}\u{202f}\u{205f}\u{3000}".chars {
+    expect outcome(ratios.replace(" ", "{space}"), notes.replace(" ", "{space}")) == expected
+  }
+}
