@@ -30,7 +30,9 @@
 - A note that's written twice in a chord is one note, held if either has a `~`. Two spellings of one
   key in a chord, such as G# and Ab, are a mistake.
 - A note has at most two sharps or flats, which may also be written ♯ and ♭.
-- A label runs to the line's last colon, and has no effect on the tuning.
+- A label runs to the line's last colon, and has no effect on the tuning. It's shown with one space
+  between its words, and with U+FFFD in place of any control character.
+- In both files, a tab, a no-break space or any other kind of space is as good as a plain one.
 - Slips go by the piano's key, so a chord on G# is compared with an earlier one on Ab.
 - Each pair of held notes that disagree gets its own line. The gap's ratio is left out if a term is
   above 2^63 - 1, and a gap that would round to 0.00 is shown as "less than 0.01 cents".

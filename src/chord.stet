@@ -26,7 +26,7 @@ pub fn Chord.parse(line: Line, ratios: RatioTable) -> Chord {
   written = unicode.words(notes)
   first = written.first() else fail line.mistake("there are no notes after the label")
   root = parse_note(line, first)
-  var chord = Chord { label, root, parts: [] }
+  var chord = Chord { label: unicode.words(label).join(" "), root, parts: [] }
   for at, word in written {
     invariant chord.root == root and chord.follows(ratios)
     invariant has_notes_of(chord.parts, written[..at])
@@ -108,7 +108,7 @@ pub fn Chord.first_held(self) -> read Part? { @parts.first_where(part => part.is
 // Returns the label and the notes.
 fn split_label(text: Str) -> (Str, Str) {
   match text.cut_last(':') {
-    (before, some(after)) => (before.trim(), after)
+    (before, some(after)) => (before, after)
     (whole, none) => ("", whole)
   }
 }

@@ -2,6 +2,7 @@
 part proofs/ratios
 
 import big { Nat }
+import unicode
 import ./distance { Distance, same_as_either }
 import ./factors { Factor, Positive, are_coprime, coprime_factors, is_made_of }
 import ./notation { Interval, unison }
@@ -142,14 +143,15 @@ fn is_within_a_semitone(ratio: Ratio, semitones: Int) -> Bool {
 }
 
 fn parse_entry(line: Line) -> Entry {
-  (name, some(value)) = line.text.cut('=')
+  (left, some(right)) = line.text.cut('=')
     else fail line.mistake("expected an interval and its ratio, such as M3 = 5/4")
 
-  interval = Interval.parse(name.trim())
-    else fail line.mistake("'{name.trim()}' isn't an interval, such as m3, M3, P5, A4 or d7")
+  (name, value) = (unicode.trim(left), unicode.trim(right))
+  interval = Interval.parse(name)
+    else fail line.mistake("'{name}' isn't an interval, such as m3, M3, P5, A4 or d7")
 
   ratio = parse_ratio(value) else fail line.mistake(
-    "'{value.trim()}' isn't a ratio, such as 5/4, of whole numbers from 1 to {Int.max_value()}"
+    "'{value}' isn't a ratio, such as 5/4, of whole numbers from 1 to {Int.max_value()}"
   )
 
   Entry { line, interval, ratio }
@@ -160,4 +162,4 @@ fn parse_ratio(text: Str) -> Ratio? {
   Ratio { top: try parse_term(top), bottom: try parse_term(try bottom) }
 }
 
-fn parse_term(text: Str) -> Positive? { Positive.of(try text.trim().parse_digits(10)) }
+fn parse_term(text: Str) -> Positive? { Positive.of(try unicode.trim(text).parse_digits(10)) }
