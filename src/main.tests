@@ -123,6 +123,13 @@ test "a line that can't be read is never skipped" with scenarios {
   })
 }
 
+test "a UTF-16 file is refused for its encoding, and not for its line ends" with scenarios {
+  with_tool(() => {
+    expect run_command("just -", input: concat([[0xff, 0xfe, 'C', 0, '\r', 0, '\n', 0]]))
+      == refused(1, "standard input:1: this isn't UTF-8 text")
+  })
+}
+
 test "files that can't be read, and the command line" with scenarios {
   with_tool(() => {
     expect run_command(each("just x", "x sinking")) == refused(2, "\"x\": no such file or folder")
