@@ -90,3 +90,15 @@ test "no other line break joins two lines into one" {
 test "a line of no-break spaces is blank" {
   expect Source.of("\u{a0}\n\u{a0} // rest\nC").lines == [Line { number: 3, text: "C" }]
 }
+
+// In a wider encoding, any byte of any character can look like a line break or a comment.
+test "text in UTF-16 or UTF-32 is refused as not UTF-8" (units: List<u16>) {
+  (width, is_big_endian) = (each(2, 4), each(false, true))
+  marked: List<u16> = [0xfeff] + units + [0x0d, 0x0a]
+  file = marked.flat_map(unit => {
+    bytes = copy u32(unit).le_bytes()[..width]
+    if is_big_endian { bytes.reversed() } else { bytes }
+  })
+
+  expect Source.of(file).unreadable == Mistake { line: 1, message: "this isn't UTF-8 text" }
+}
