@@ -54,8 +54,12 @@ spec fn has_content_of(lines: [Line], all: [[u8]]) -> Bool {
 fn without_mark(file: [u8]) -> [u8] { file.strip_prefix("\u{feff}") else file }
 
 fn content_of(line: Int, bytes: [u8]) -> Str {
-  // Taken as a space, a line break would run several chords together, or hide them in a comment.
+  // The encoding comes first, since in another one, ordinary text can look like a line break.
   line_bytes = bytes.trim()
+  (content, _) = line_bytes.cut_bytes("//")
+  text = content.utf8() else fail Mistake { line, message: "this isn't UTF-8 text" }
+
+  // Taken as a space, a line break would run several chords together, or hide them in a comment.
   if line_bytes.has('\r') {
     fail Mistake { line, message: "lines have to end with LF or CR LF, and not CR alone" }
   }
@@ -66,8 +70,7 @@ fn content_of(line: Int, bytes: [u8]) -> Str {
     fail Mistake { line, message: "lines have to end with LF or CR LF, and not another line break" }
   }
 
-  (content, _) = line_bytes.cut_bytes("//")
-  unicode.trim(content.utf8() else fail Mistake { line, message: "this isn't UTF-8 text" })
+  unicode.trim(text)
 }
 
 test "comments and blank lines are left out, but counted" {
