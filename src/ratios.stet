@@ -123,6 +123,8 @@ spec fn holds_entries(offsets: Map<Interval, Offset>, factors: [Factor], entries
 
 // How much wider the director's tuning of a simple interval is than the piano's.
 pub fn RatioTable.offset_of(self, interval: Interval) -> read Offset? {
+  // The claims about a table are about `by_interval`, and those about a chord are about this call.
+  claim identical(result, @by_interval.get(interval))
   claim if result is some(offset) { offset.is_over(@factors) }
 
   @by_interval.get(interval)
