@@ -5,6 +5,14 @@
   the same pitch, and also leaves it to the builder how to continue after a conflict. Here it always
   keeps its pitch, and sounds out of tune with the chord. So two notes that disagree are flagged
   again in each further chord where they're both held and still disagree.
+- **Should a label be allowed to contain a chord?** A label runs to the line's last colon, so that
+  `bar 3:2:` works. But if a line break is lost, as in `vi: A ~C ~E IV: F A C`, the first chord
+  becomes part of the label and isn't sung. After `C E G`, that gives 0.00 in place of -15.64, and
+  the long label is the only sign. Allowing one colon to a line would catch this where both chords
+  have labels, but would refuse `bar 3:2:`.
+- **Is a semitone too much room for a ratio?** It lets `M3 = 6/5` through, which is 84 cents narrow,
+  so a table with its thirds swapped gives a report and no warning. Half a semitone would catch
+  that, but would also refuse unusual tunings such as `M6 = 13/8`.
 
 ## Rules that must always hold
 1. A note that I hold keeps exactly the same pitch in the next chord.

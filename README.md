@@ -46,6 +46,8 @@ the other notes in any order. Notes are written as in `C`, `F#`, `Bb` or `G##`, 
     bar 1: C E G
     bar 2: A ~C ~E
 
+Keep each chord on its own line. Everything before a line's last colon is its label, and isn't sung.
+
 ## How chords are tuned
 - The first root is taken from the piano.
 - A held note keeps its pitch and fixes the new root. The notes that aren't held are pure above it.
@@ -65,9 +67,9 @@ A pitch is kept exactly, as powers of the factors of your ratios, and is rounded
 - **The table is yours.** Each interval is tuned by exactly the ratio that was read for it, and no
   other interval has a ratio, but for the pure unison. A table whose lines can all be read is
   refused exactly when a ratio is more than a semitone out, bends an octave or contradicts another.
-- **A chord is what you wrote.** Its root is the first note, and none is lost or added. A note is
-  held exactly when it has a `~`, and its interval is the table's from the root. A piece that has
-  chords is only refused at a line that has a mistake.
+- **A chord is what you wrote after its label.** Its root is the first note, and none is lost or
+  added. A note is held exactly when it has a `~`, and its interval is the table's from the root. A
+  piece that has chords is only refused at a line that has a mistake.
 - **Each chord is tuned from the one just before it,** and the first from the piano. A held note
   keeps exactly the same pitch, and every other note is exactly its interval above the root. The
   note with the first `~` fixes the root, and with nothing held the drift doesn't change.
@@ -99,4 +101,4 @@ It draws doubled notes, double sharps and flats, labels, comments, terms of up t
 mistakes in both files. A piece of a million chords sinks 125,000 commas and comes back to exactly
 0, in about two seconds.
 
-**Checked as it runs:** that no power overflows.
+**Checked as it runs:** that no power or count of cents overflows.
