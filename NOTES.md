@@ -1,18 +1,7 @@
 # Notes
 
 ## Open questions
-- **Does a held note keep its pitch even in a conflict?** SPEC.md says that a held note keeps exactly
-  the same pitch, and also leaves it to the builder how to continue after a conflict. Here it always
-  keeps its pitch, and sounds out of tune with the chord. So two notes that disagree are flagged
-  again in each further chord where they're both held and still disagree.
-- **Should a label be allowed to contain a chord?** A label runs to the line's last colon, so that
-  `bar 3:2:` works. But if a line break is lost, as in `vi: A ~C ~E IV: F A C`, the first chord
-  becomes part of the label and isn't sung. After `C E G`, that gives 0.00 in place of -15.64, and
-  the long label is the only sign. Allowing one colon to a line would catch this where both chords
-  have labels, but would refuse `bar 3:2:`.
-- **Is a semitone too much room for a ratio?** It lets `M3 = 6/5` through, which is 84 cents narrow,
-  so a table with its thirds swapped gives a report and no warning. Half a semitone would catch
-  that, but would also refuse unusual tunings such as `M6 = 13/8`.
+None.
 
 ## Rules that must always hold
 1. A note that I hold keeps exactly the same pitch in the next chord.
@@ -24,12 +13,16 @@
    told which notes they are and the gap between them.
 5. A chord whose held notes agree is never flagged.
 6. A mistake in my files is reported with its line. It's never guessed at or skipped.
+7. Only the listed held notes move the key. Each keynote is exactly the first, changed by my key
+   lines and the moves listed so far, however long the piece.
+8. In a key, every chord's root is exactly my table's interval above the keynote shown on its row.
 
 ## Other rules
 - The first mistake stops the run, and no report is printed. That's the one on the earliest line,
   and the ratios are read before the piece. A piece with no chords is a mistake.
 - A ratio that's more than a semitone from the piano's interval, such as `M3 = 4/5`, is a mistake.
-  Its terms are whole numbers from 1 to 2^63 - 1, and needn't be in lowest terms.
+  One that's nearer, even `M3 = 6/5`, is accepted. Its terms are whole numbers from 1 to 2^63 - 1,
+  and needn't be in lowest terms.
 - Unisons and octaves are always pure, and needn't be listed. An interval's number goes up to 15, and
   `M9 = 9/4` means the same as `M2 = 9/8`. An interval may be listed twice only if both lines agree.
 - An interval that's missing from the table is never worked out from its inversion or its other
@@ -44,5 +37,19 @@
 - Slips go by the piano's key, so a chord on G# is compared with an earlier one on Ab.
 - Each pair of held notes that disagree gets its own line. The gap's ratio is left out if a term is
   above 2^63 - 1, and a gap that would round to 0.00 is shown as "less than 0.01 cents".
+- Two held notes that disagree are flagged in every chord where both are held and still disagree.
+- A line with no colon whose first word is `key`, in capitals or not, is taken for a key line. Its
+  words have to be in lower case, so `Key C` and `key C Major` are mistakes that show the right form.
+- A chord whose whole label is `key`, in capitals or not, is a mistake, even in a piece with no key.
+  Every other line with a colon is a chord, so `key change: G B D` is sung and `bar 9: key G` isn't
+  a key line.
+- A first key line that comes after a chord is a mistake. So is a root, held or not, or a new
+  keynote, whose interval above the keynote isn't in the table.
+- A new keynote on the old one's piano key keeps its pitch, even if the table has that interval. A
+  root always goes by its spelling, so a chord on Eb in the key of D# needs `d2`.
+- Key lines after the last chord are checked for mistakes, and change nothing in the report.
+- Every move of the key is listed, however slight, and "lowers" or "raises" is its exact direction.
+  Its size is written like a conflict's gap. The total is their exact sum, rounded once. A change of
+  key isn't a move, but a note that's held across one can move the new key.
 - Files are UTF-8, though a comment needn't be. Their lines end with LF or CR LF, and any other line
   break within a line, such as a lone CR or U+2028, is a mistake.
