@@ -111,11 +111,13 @@ spec fn is_real(conflict: Conflict, before: Tuning, chord: Chord) -> Bool {
 pub proof fn flagged_exactly_when_impure(
   before: Tuning,
   chord: Chord,
+  free_root: Offset,
   after: Tuning,
   conflicts: [Conflict],
 ) {
   require before.can_hold(chord)
-  require identical(after, before.next(chord)), identical(conflicts, find_conflicts(before, chord))
+  require identical(after, before.next(chord, free_root))
+  require identical(conflicts, find_conflicts(before, chord))
 
   claim conflicts.is_empty() == every part in chord.parts { after.is_pure(part, after.root) }
 }

@@ -14,7 +14,7 @@ fn last_conflicts(piece: Str, table: Str = five_limit) -> Text {
       "{first.note}-{second.note} {conflict.gap.size_as_ratio() else panic("too large")}"
     })
 
-    tuning = tuning.next(chord)
+    tuning = tuning.next(chord, tuning.root)
   }
 
   found.join(", ")

@@ -79,6 +79,28 @@ test "a conflict is flagged, and the piece goes on from the first held note" wit
   })
 }
 
+test "a key's mistakes are reported at their lines" with scenarios {
+  with_tool(() => {
+    scenarios.write_file("triads", "m3 = 6/5\nM3 = 5/4\nP5 = 3/2")
+    (piece, message) = each(
+      ("key C\nC E G\nF# A# C#", "3: the table has no ratio for A4, from the key C up to F#"),
+      ("key C\nC E G\nA ~C ~E", "3: the table has no ratio for M6, from the key C up to A"),
+      ("key D#\nD#\n~Eb", "3: the table has no ratio for d2, from the key D# up to Eb"),
+      ("key C\nC E G\nkey D", "3: the table has no ratio for M2, from the key C up to D"),
+      ("key C\nkey F\nkey H", "2: the table has no ratio for P4, from the key C up to F"),
+      ("C E G\nkey G\nG B D", "2: the first key line has to come before the first chord"),
+      ("C E G\nkey G", "2: the first key line has to come before the first chord"),
+      ("C E G\n~D\nkey G", "2: D is held, but the chord before doesn't have it"),
+      ("key C\n~C E G", "2: C can't be held into the first chord"),
+      ("key C\nG B D\nkey G\n~C", "4: the table has no ratio for P4, from the key G up to C"),
+      ("key C\nC\nkey ~G", "3: expected key and one note with no ~, such as key G or key F# minor"),
+      ("key C\nkey G", " there are no chords"),
+    )
+
+    expect run_command("triads -", input: piece) == refused(1, "standard input:{message}")
+  })
+}
+
 test "a pasted table and piece may have no-break spaces and tabs" with scenarios {
   with_tool(() => {
     scenarios.write_file("pasted", "M3\u{a0}=\u{a0}5/4")

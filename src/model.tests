@@ -179,7 +179,17 @@ table Gap  | written: Str {
   no_break | "\u{a0}"
 }
 
+// A key line. With `respells`, it stays on the piano key of the one before.
+data ModelKey { note: Fifths, respells: Bool, mode: Mode, comment: Comment }
+
+table Mode | written: Str {
+  missing  | ""
+  major    | " major"
+  minor    | "\tminor"
+}
+
 data ModelChord {
+  keys_above: [ModelKey?; 2],
   root: Voice,
   others: List<Voice>,
   label: Label,
@@ -194,13 +204,28 @@ pub type ModelPiece = List<ModelChord> where 1 <= it.size <= 12
 
 pub data Word { note: Int, holds: Bool }
 
-// A chord on its line, with a word for each note as it's written.
-pub data Written { line: Int, words: List<Word>, style: ModelChord }
+pub data WrittenKey { line: Int, note: Int, text: Text }
+
+// A chord on its line, with a word for each note as it's written, and the key lines just above it.
+pub data Written { line: Int, words: List<Word>, keys: List<WrittenKey>, style: ModelChord }
 
 // Settles each pick, so that the piece has no mistakes.
-pub fn write_out(piece: ModelPiece) -> List<Written> {
-  var chords = List<Written>(), before = List<Word>(), line = 0
+pub fn write_out(piece: ModelPiece, is_in_key: Bool) -> List<Written> {
+  var chords = List<Written>(), before = List<Word>(), line = 0, keynote = 15
   for style in piece {
+    var drawn = if is_in_key { style.keys_above.filter_map(key => key) } else { List<ModelKey>() }
+    if is_in_key and chords.is_empty() and drawn.is_empty() {
+      drawn.push(ModelKey { note: 15, respells: false, mode: :missing, comment: :missing })
+    }
+
+    var keys = List<WrittenKey>()
+    for key in drawn {
+      keynote = if key.respells { spelling_of(keynote % 12, key.note) } else { key.note }
+      line += 1
+      text = "key{style.gap.written}{note_name(keynote)}{key.mode.written}{key.comment.written}"
+      keys.push(WrittenKey { line, note: keynote, text })
+    }
+
     var words = List<Word>()
     for voice in [style.root] + style.others {
       word = choose_word(voice, before, words)
@@ -209,11 +234,16 @@ pub fn write_out(piece: ModelPiece) -> List<Written> {
     }
 
     line += if style.line_above is none { 1 } else { 2 }
-    chords.push(Written { line, words, style })
+    chords.push(Written { line, words, keys, style })
     before = words
   }
 
   chords
+}
+
+fn spelling_of(key: Int, pick: Int) -> Int {
+  spellings = [key, key + 12, key + 24].filter(note => note <= 34)
+  spellings[pick % spellings.size]
 }
 
 fn choose_word(voice: Voice, before: [Word], so_far: [Word]) -> Word {
@@ -221,8 +251,7 @@ fn choose_word(voice: Voice, before: [Word], so_far: [Word]) -> Word {
     :fresh(note) => Word { note, holds: false }
     :held(pick, spelling) if not before.is_empty() => {
       key = before[Int(pick) % before.size].note % 12
-      spellings = [key, key + 12, key + 24].filter(note => note <= 34)
-      Word { note: spellings[Int(spelling) % spellings.size], holds: true }
+      Word { note: spelling_of(key, Int(spelling)), holds: true }
     }
     :doubled(pick, holds) if not so_far.is_empty() => {
       note = so_far[Int(pick) % so_far.size].note
@@ -239,20 +268,32 @@ pub fn Written.notes(self) -> Text {
   if @style.has_music_signs { notes.replace("b", "♭").replace("#", "♯") } else { notes }
 }
 
-// The chord's line with these notes on it, and any line above it that has no chord.
+// The chord's line with these notes on it, and any lines above it that have no chord.
 pub fn Written.lines(self, notes: [u8]) -> List<u8> {
   end = if @style.ends_with_cr { "\r\n" } else { "\n" }
   above = if @style.line_above is some(comment) { comment.written + end } else { "" }
-  concat([above, @style.label.written, notes, @style.comment.written, end])
+  keys = @keys.map(key => key.text + end).join("")
+  concat([keys, above, @style.label.written, notes, @style.comment.written, end])
 }
 
 // The report.
 
 pub fn report(table: Map<Int, ModelRatio>, chords: [Written]) -> Text {
-  var rows: List<List<Text>> = [["line", "label", "root", "drift", "slip", "tuned from", ""]]
+  var rows: List<List<Text>> = [
+    ["line", "label", "root", "drift", "slip", "key", "key drift", "tuned from", ""],
+  ]
+  var keynote: Int? = none, key = sound(1, 1, 0)
   var conflicts = "", flagged = 0
   var root = sound(1, 1, 0), sounding = Map<Int, Sound>(), roots = Map<Int, Sound>()
   for index, chord in chords {
+    for new in chord.keys {
+      if keynote is some(note) and (new.note - note) % 12 != 0 {
+        key = key.times(table[new.note - note].sound()).in_first_octave()
+      }
+
+      keynote = new.note
+    }
+
     root_note = chord.words[0].note
     var held = List<Int>()
     for word in chord.words {
@@ -266,6 +307,10 @@ pub fn report(table: Map<Int, ModelRatio>, chords: [Written]) -> Text {
     if demands.first() is some((name, demanded)) {
       root = demanded
       source = "held {name}"
+      if keynote is some(note) { key = root.over(table[root_note - note].sound()) }
+    } else if keynote is some(note) {
+      root = key.times(table[root_note - note].sound()).in_first_octave()
+      source = "the key"
     }
 
     for at, (second_name, second) in demands {
@@ -280,7 +325,18 @@ pub fn report(table: Map<Int, ModelRatio>, chords: [Written]) -> Text {
 
     slip = roots.get(root_note % 12).map(earlier => root.over(earlier).drift()) else ""
     label = chord.style.label.shown
-    rows.push(["{chord.line}", label, note_name(root_note), root.drift(), slip, source, flag])
+    key_name = keynote.map(note => note_name(note)) else ""
+    rows.push([
+      "{chord.line}",
+      label,
+      note_name(root_note),
+      root.drift(),
+      slip,
+      key_name,
+      key.drift(),
+      source,
+      flag,
+    ])
     if flag != "" { flagged += 1 }
     roots[root_note % 12] = root
     sounding = Map.of(chord.words, word => {
@@ -290,7 +346,12 @@ pub fn report(table: Map<Int, ModelRatio>, chords: [Written]) -> Text {
   }
 
   last_root = note_name(chords[chords.size - 1].words[0].note)
-  report = "{columns(rows)}\nThe last root, {last_root}, is {ending(root)} piano tuning.\n"
+  table_text = columns(rows, if keynote is none { [5, 6] } else { [] })
+  var report = "{table_text}\nThe last root, {last_root}, is {ending(root)} piano tuning.\n"
+  if keynote is some(note) {
+    report += "The key, {note_name(note)}, is {ending(key)} piano tuning.\n"
+  }
+
   if flagged == 0 { return report }
   "{report}\nHeld notes conflict in {flagged} chord{if flagged > 1 { "s" } else { "" }}:\n{conflicts}"
 }
@@ -308,15 +369,16 @@ fn ending(root: Sound) -> Text {
   "{root.drift()[1..]} cents {if root.cents() < 0.0 { "flat" } else { "sharp" }} of"
 }
 
-// The line, the drift and the slip are aligned to the right.
-fn columns(rows: [List<Text>]) -> Text {
+// The line, the two drifts and the slip are aligned to the right.
+fn columns(rows: [List<Text>], hidden: [Int]) -> Text {
   var text = ""
   for row in rows {
     var line = ""
     for at, cell in row {
+      if hidden.has(at) { continue }
       width = rows.map(other => other[at].char_count()).max() else 0
       padding = " ".repeat(width - cell.char_count())
-      line += if at is 0 | 3 | 4 { "{padding}{cell}  " } else { "{cell}{padding}  " }
+      line += if at is 0 | 3 | 4 | 6 { "{padding}{cell}  " } else { "{cell}{padding}  " }
     }
 
     text += "{line.trim_end()}\n"
@@ -395,11 +457,36 @@ pub fn spoil_chord(chords: [Written], at: Size, typo: ChordTypo) -> (List<u8>, T
   }
 }
 
-// What the program should say of the first note that needs an interval which the table lacks.
-pub fn first_use(chords: [Written], fifths: Int) -> Text? {
-  chord =
-    try chords.first_where(each => each.words.any(word => word.note - each.words[0].note == fifths))
-  root = chord.words[0].note
-  "{chord.line}: the table has no ratio for {interval_name(fifths)}, "
-    + "from the root {note_name(root)} up to {note_name(root + fifths)}"
+// An interval that a line needs from the table. `base` says what the note `from` is.
+pub data Need { line: Int, base: Text, from: Int, fifths: Int }
+
+// Every interval that the piece needs, in order.
+pub fn needs(chords: [Written]) -> List<Need> {
+  var all = List<Need>(), keynote: Int? = none
+  for chord in chords {
+    for key in chord.keys {
+      if keynote is some(from) and (key.note - from) % 12 != 0 {
+        all.push(Need { line: key.line, base: "key", from, fifths: key.note - from })
+      }
+
+      keynote = key.note
+    }
+
+    (line, root) = (chord.line, chord.words[0].note)
+    for word in chord.words {
+      all.push(Need { line, base: "root", from: root, fifths: word.note - root })
+    }
+
+    if keynote is some(from) {
+      all.push(Need { line, base: "key", from, fifths: root - from })
+    }
+  }
+
+  all
+}
+
+// What the program should say if the table lacks the interval.
+pub fn Need.mistake(self) -> Text {
+  "{@line}: the table has no ratio for {interval_name(@fifths)}, "
+    + "from the {@base} {note_name(@from)} up to {note_name(@from + @fifths)}"
 }

@@ -6,6 +6,7 @@ import ./conflicts {
   Conflict, are_true_to_pitch, find_conflicts, flagged_exactly_when_pitches_disagree,
 }
 import ./factors { Factor }
+import ./key { Key, is_key_line }
 import ./notation { Note, PianoKey }
 import ./offset { Offset }
 import ./ratios { RatioTable }
@@ -15,10 +16,19 @@ import ./tuning { NotSounding, Tuning, next_keeps_factors }
 pub data NoChords {}
 
 // One chord as it was sung. Only the claims keep these.
-spec data Step { line: Int, chord: Chord, before: Tuning, after: Tuning, conflicts: List<Conflict> }
+spec data Step {
+  line: Int,
+  chord: Chord,
+  before: Tuning,
+  free_root: Offset,
+  after: Tuning,
+  conflicts: List<Conflict>,
+}
 
 type Trace {
   tuning: Tuning,
+  key: Key? = none,       // as it now stands
+  last_key: Key? = none,  // as the last chord left it, before any later key lines
   last_root: Note? = none,
   latest_drifts: Map<PianoKey, Offset> = Map(),  // of each root so far
   rows: List<List<Text>>,
@@ -59,7 +69,7 @@ spec fn latest_drift(steps: [Step], key: PianoKey) -> Offset? {
 
 spec fn Step.is_tuned(self) -> Bool {
   opaque
-  @before.next(@chord) returns after
+  @before.next(@chord, @free_root) returns after
     and identical(@after, after)
     and find_conflicts(@before, @chord) returns conflicts
     and identical(@conflicts, conflicts)
@@ -103,11 +113,7 @@ fn Trace.of(source: Source, ratios: RatioTable) -> Trace {
     }
   }
 
-  var trace = Trace {
-    tuning: Tuning.start(),
-    rows: [["line", "label", "root", "drift", "slip", "tuned from"]],
-  }
-
+  var trace = Trace { tuning: Tuning.start(), rows: [headings(is_in_key: false)] }
   for at, line in source.lines {
     invariant trace.steps.size == at and trace.tuning.is_over(ratios.factors)
     invariant every done, step in trace.steps { step.sings(source.lines[done], ratios) }
@@ -115,8 +121,13 @@ fn Trace.of(source: Source, ratios: RatioTable) -> Trace {
       or (Chord.parse(source.lines[at - 1], ratios) returns last
         and every part in last.parts { trace.tuning.pitches.has(part.note.key()) })
 
+    if is_key_line(line) {
+      trace.change_key(line, ratios)
+      continue
+    }
+
     chord = Chord.parse(line, ratios)
-    trace.sing(line, chord) catch NotSounding { note } {
+    trace.sing(line, chord, ratios) catch NotSounding { note } {
       fail line.mistake(
         if trace.last_root is none {
           "{note} can't be held into the first chord"
@@ -129,8 +140,11 @@ fn Trace.of(source: Source, ratios: RatioTable) -> Trace {
     // The new step is tuned from the one before, so the lemmas about one chord apply to it.
     spec step = trace.steps[at]
     prove step.is_tuned() and step.before.can_hold(chord)
-    prove identical(step.after, step.before.next(chord)) by { unfold step.is_tuned() }
-    proof next_keeps_factors(step.before, chord, step.after, ratios.factors)
+    prove identical(step.after, step.before.next(chord, step.free_root)) by {
+      unfold step.is_tuned()
+    }
+
+    proof next_keeps_factors(step.before, chord, step.free_root, step.after, ratios.factors)
     proof flagged_exactly_when_pitches_disagree(step.before, chord, step.conflicts, ratios.factors)
   }
 
@@ -154,7 +168,28 @@ spec fn has_mistake(lines: [Line], at: Int, ratios: RatioTable) -> Bool {
   }
 }
 
-fn Trace.sing(edit self, line: Line, chord: Chord) {
+fn headings(is_in_key: Bool) -> List<Text> {
+  if is_in_key {
+    ["line", "label", "root", "drift", "slip", "key", "key drift", "tuned from"]
+  } else {
+    ["line", "label", "root", "drift", "slip", "tuned from"]
+  }
+}
+
+fn Trace.change_key(edit self, line: Line, ratios: RatioTable) {
+  key = Key.set_by(line, @key, ratios)
+  if @key is none {
+    if @last_root is not none {
+      fail line.mistake("the first key line has to come before the first chord")
+    }
+
+    @rows[0] = headings(is_in_key: true)
+  }
+
+  @key = key
+}
+
+fn Trace.sing(edit self, line: Line, chord: Chord, ratios: RatioTable) {
   claim succeeds == (old @tuning).can_hold(chord)
   claim if succeeds {
     @steps.last() is some(step)
@@ -164,11 +199,22 @@ fn Trace.sing(edit self, line: Line, chord: Chord) {
       and identical(step.before, old @tuning)
   }
 
+  // With nothing held, the root is pure above the keynote. With no key, the drift stays as it was.
+  free_root = if @key is some(key) {
+    key.pure_pitch(line, chord.root, ratios)
+  } else {
+    copy @tuning.root
+  }
+
   conflicts = find_conflicts(@tuning, chord)
-  tuning = @tuning.next(chord)
+  tuning = @tuning.next(chord, free_root)
+
+  // The keynote follows the root, so that it stays pure.
+  if edit @key is some(key) { key.pitch = key.pitch.plus(tuning.root.minus(free_root)) }
 
   source = match chord.first_held() {
     some(part) => "held {part.note}"
+    none if @key is not none => "the key"
     none => if @last_root is none { "the piano" } else { "nothing held" }
   }
 
@@ -178,8 +224,13 @@ fn Trace.sing(edit self, line: Line, chord: Chord) {
     chord.root.text(),
     cents.signed(tuning.root),
     @slip(chord.root, tuning.root).map(slip => cents.signed(slip)) else "",
-    source,
   ]
+  if @key is some(key) {
+    row.push(key.note.text())
+    row.push(cents.signed(key.pitch))
+  }
+
+  row.push(source)
   if not conflicts.is_empty() {
     row.push("CONFLICT")
     @flagged_chords += 1
@@ -190,9 +241,11 @@ fn Trace.sing(edit self, line: Line, chord: Chord) {
   }
 
   @steps = proof_only(
-    @steps + [Step { line: line.number, chord, before: @tuning, after: tuning, conflicts }]
+    @steps
+      + [Step { line: line.number, chord, before: @tuning, free_root, after: tuning, conflicts }]
   )
   @rows.push(row)
+  @last_key = @key
   @last_root = chord.root
   @latest_drifts[chord.root.key()] = tuning.root
   @tuning = tuning
@@ -222,8 +275,14 @@ fn Trace.report(self) -> Text {
   claim fails == @steps.is_empty()
 
   last_root = @last_root else fail NoChords {}
-  var report = unicode.format_table(@rows, [:right, :left, :left, :right, :right])
+  var alignments: List<unicode.Align> = [:right, :left, :left, :right, :right]
+  if @last_key is not none { alignments += [:left, :right] }
+  var report = unicode.format_table(@rows, alignments)
   report.add("\nThe last root, {last_root}, is {cents.against_piano(@tuning.root)}.\n")
+  if @last_key is some(key) {
+    report.add("The key, {key.note}, is {cents.against_piano(key.pitch)}.\n")
+  }
+
   if @flagged_chords > 0 {
     report.add("\nHeld notes conflict in {@flagged_chords.with_noun("chord", "chords")}:\n")
     report.add(@conflict_lines)

@@ -16,8 +16,10 @@ fn check_reports(bends: [Bend], pieces: Pieces) {
   table = model.ratio_table(bends)
   ratios = RatioTable.parse(table_file(table))
   for piece in pieces {
-    chords = model.write_out(piece)
-    expect trace_piece(piece_file(chords), ratios) == model.report(table, chords)
+    for is_in_key in [false, true] {
+      chords = model.write_out(piece, is_in_key)
+      expect trace_piece(piece_file(chords), ratios) == model.report(table, chords)
+    }
   }
 }
 
@@ -63,7 +65,7 @@ test "the earliest mistake in a piece is reported" (
   piece: ModelPiece,
   typos: [(u8, ChordTypo); 2],
 ) {
-  (table, chords) = (model.ratio_table(bends), model.write_out(piece))
+  (table, chords) = (model.ratio_table(bends), model.write_out(piece, is_in_key: each(false, true)))
   var file = List<u8>(), mistakes = List<Text>()
   for at, chord in chords {
     typo = typos.first_where(((place, _)) => Int(place) % chords.size == at)
@@ -84,13 +86,13 @@ test "a missing interval is never worked out from the others" (
   pick: u8,
 ) {
   var table = model.ratio_table(bends)
-  chords = model.write_out(piece)
-  used = chords.flat_map(chord => chord.words.map(word => word.note - chord.words[0].note))
-  missing = used[Int(pick) % used.size]
+  chords = model.write_out(piece, is_in_key: each(false, true))
+  needs = model.needs(chords)
+  missing = needs[Int(pick) % needs.size].fifths
   expected = if missing == 0 {
     model.report(table, chords)
   } else {
-    model.first_use(chords, missing) else panic("it's used")
+    needs.first_where(need => need.fifths == missing)?.mistake() else panic("it's used")
   }
 
   table.retain((fifths, _) => fifths != missing)
@@ -101,7 +103,7 @@ test "every kind of space that doesn't break the line is as good as a plain one"
   bends: [Bend; 69],
   piece: ModelPiece,
 ) {
-  (table, chords) = (model.ratio_table(bends), model.write_out(piece))
+  (table, chords) = (model.ratio_table(bends), model.write_out(piece, is_in_key: each(false, true)))
   ratios = table.map((_, ratio) => " {ratio.name} = {ratio.top} / {ratio.bottom} ").join("\n")
   notes = piece_file(chords).utf8_lossy()
   expected = model.report(table, chords)

@@ -37,7 +37,8 @@ fn Tuning.pitch_of(self, note: Note) -> read Offset {
 // The tuning of the next chord's root at which a part that's held into it would be pure.
 pub fn Tuning.root_demanded_by(self, part: Part) -> Offset { @pitch_of(part.note).minus(part.pure) }
 
-pub fn Tuning.next(self, chord: Chord) -> Tuning {
+// `free_root` is where the choir puts the root if nothing is held.
+pub fn Tuning.next(self, chord: Chord, free_root: Offset) -> Tuning {
   claim succeeds == @can_hold(chord)
 
   // A held note keeps exactly the same pitch, and every other note is pure.
@@ -51,11 +52,11 @@ pub fn Tuning.next(self, chord: Chord) -> Tuning {
     }
   }
 
-  // The first held note fixes the root. If nothing is held, the drift stays as it was.
+  // The first held note fixes the root.
   claim if succeeds {
     match chord.parts.first_where(part => part.is_held) {
       some(first) => result.is_pure(first, result.root)
-      none => identical(result.root, @root)
+      none => identical(result.root, free_root)
     }
   }
 
@@ -64,7 +65,7 @@ pub fn Tuning.next(self, chord: Chord) -> Tuning {
     every key, _ in result.pitches { chord.parts.any(part => part.note.key() == key) }
   }
 
-  root = if chord.first_held() is some(part) { @root_demanded_by(part) } else { copy @root }
+  root = if chord.first_held() is some(part) { @root_demanded_by(part) } else { copy free_root }
   var pitches = Map<PianoKey, Offset>()
   for part in chord.parts {
     pitches[part.note.key()] = if part.is_held {
@@ -78,9 +79,15 @@ pub fn Tuning.next(self, chord: Chord) -> Tuning {
 }
 
 // Tuning brings in no new factors, so equal pitches go on having equal powers.
-pub proof fn next_keeps_factors(before: Tuning, chord: Chord, after: Tuning, factors: [Factor]) {
-  require before.can_hold(chord), identical(after, before.next(chord))
-  require before.is_over(factors), chord.is_over(factors)
+pub proof fn next_keeps_factors(
+  before: Tuning,
+  chord: Chord,
+  free_root: Offset,
+  after: Tuning,
+  factors: [Factor],
+) {
+  require before.can_hold(chord), identical(after, before.next(chord, free_root))
+  require before.is_over(factors), chord.is_over(factors), free_root.is_over(factors)
   claim after.is_over(factors)
 }
 

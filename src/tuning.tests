@@ -10,7 +10,7 @@ fn chord_of(text: Str) -> Chord {
 // Sings chords that are separated by commas.
 fn sing(piece: Str) -> Tuning {
   var tuning = Tuning.start()
-  for text in piece.split(',') { tuning = tuning.next(chord_of(text)) }
+  for text in piece.split(',') { tuning = tuning.next(chord_of(text), tuning.root) }
   tuning
 }
 
