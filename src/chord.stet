@@ -18,11 +18,15 @@ pub type Chord { pub readonly label: Text, pub readonly root: Note, pub readonly
 
 pub fn Chord.parse(line: Line, ratios: RatioTable) -> Chord {
   spec words = unicode.words(split_label(line.text).1)
-  claim succeeds == is_chord(words, ratios)
+  claim succeeds == (is_chord(words, ratios) and not is_key_label(split_label(line.text).0))
   claim if succeeds { result.follows(ratios) and result.is_written_as(words) }
   claim if succeeds { result.is_over(ratios.factors) }
 
   (label, notes) = split_label(line.text)
+  if is_key_label(label) {
+    fail line.mistake("a key line has no colon, as in key G or key F# minor")
+  }
+
   written = unicode.words(notes)
   first = written.first() else fail line.mistake("there are no notes after the label")
   root = parse_note(line, first)
@@ -112,6 +116,9 @@ fn split_label(text: Str) -> (Str, Str) {
     (whole, none) => ("", whole)
   }
 }
+
+// `key: G` would otherwise be sung as a chord of one note.
+fn is_key_label(label: Str) -> Bool { unicode.trim(label).equals_no_case_ascii("key") }
 
 fn note_in(word: Str) -> Note? { Note.parse(word.trim_prefix("~")) }
 

@@ -20,6 +20,16 @@ test reading {
   "C G# Ab"           => "G# and Ab are one key, so spell them alike"
 }
 
+test "a chord whose whole label is key is a mistake" {
+  line = each("key: G", "Key: G B D", "KEY\u{a0}: G minor", "kEy :G", "key:")
+  expect reading(line) == "a key line has no colon, as in key G or key F# minor"
+}
+
+test "any other label may have that word in it" {
+  label = each("key change", "key G", "new key", "keys", "bar 1: key", "key: G", "key:")
+  expect reading("{label}: G") == "[{label}] G: G"
+}
+
 test "a word that isn't a note is named" {
   word = each("H", "E4", "E~", "~~E", "~", "#")
   expect reading("C {word}").starts_with("'{word}' isn't a note")

@@ -419,7 +419,14 @@ pub fn spoil_ratio(fifths: Int, ratio: ModelRatio, typo: TableTypo) -> (Text, Te
   }
 }
 
-pub type ChordTypo = no_notes | no_note | two_spellings | not_sounding | not_utf8 | lone_cr
+pub type ChordTypo =
+  | no_notes
+  | no_note
+  | two_spellings
+  | not_sounding
+  | not_utf8
+  | lone_cr
+  | key_label
 
 // Returns the notes for the line of `chords[at]`, or none if that chord can't have this mistake.
 pub fn spoil_chord(chords: [Written], at: Size, typo: ChordTypo) -> (List<u8>, Text)? {
@@ -451,6 +458,8 @@ pub fn spoil_chord(chords: [Written], at: Size, typo: ChordTypo) -> (List<u8>, T
 
       (concat(["{notes} ~{note_name(silent.note)}"]), "{note_name(silent.note)} {why}")
     }
+    :key_label if chords[at].style.label is not :missing => none
+    :key_label => (concat(["Key: {notes}"]), "a key line has no colon, as in key G or key F# minor")
     :not_utf8 => (concat([notes, [0xe9]]), "this isn't UTF-8 text")
     :lone_cr =>
       (concat(["{notes}\r{notes}"]), "lines have to end with LF or CR LF, and not CR alone")
