@@ -6,17 +6,19 @@ import ./factors { Positive }
 // still less than 10^-30 cents.
 pub const log_places = 192
 
-// The number's logarithm to base 2, times 2^log_places. It may be up to 4 too small.
-pub fn fine_log2(number: Positive) -> Nat {
+// The number's logarithm to base 2, times 2^places. It may be up to 4 too small.
+pub fn fine_log2(number: Positive, places: Int = log_places) -> Nat {
+  require places >= log_places
+
   whole = Nat.from_u64(u64(number)).bit_length() - 1
   var log = Nat.from_u64(u64(whole))
 
-  // `rest` is from 1 to 2, times 2^log_places. Squaring it moves its logarithm up by one place.
-  var rest = Nat.from_u64(u64(number)).shl(log_places - whole)
-  for _ in 0..log_places {
-    rest = rest.mul(rest).shr(log_places)
+  // `rest` is from 1 to 2, times 2^places. Squaring it moves its logarithm up by one place.
+  var rest = Nat.from_u64(u64(number)).shl(places - whole)
+  for _ in 0..places {
+    rest = rest.mul(rest).shr(places)
     log = log.shl(1)
-    if rest.has_bit(log_places + 1) {
+    if rest.has_bit(places + 1) {
       rest = rest.shr(1)
       log = log.add(Nat.from_u64(1))
     }
@@ -37,4 +39,10 @@ test "a logarithm has all but its last places right" {
 
   exact = Nat.parse_decimal(expected) else panic("it's a number")
   expect exact.checked_sub(fine_log2(number))?.to_u64() is some(0..=4)
+}
+
+test "so it has with more places" (number: Positive) {
+  places = each(192, 384, 768)
+  finer = fine_log2(number, 2 * places).shr(places)
+  expect finer.checked_sub(fine_log2(number, places))?.to_u64() is some(0..=3)
 }

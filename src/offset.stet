@@ -173,6 +173,12 @@ pub fn Offset.cents(self) -> Cents { Cents.units(@hundredths_by_floats() else @f
 
 // Floats are quick, but their error grows with the powers. Returns none if it could matter.
 fn Offset.hundredths_by_floats(self) -> Int? {
+  (low, high) = @float_bounds()
+  if low.round() == high.round() { low.round().to_int() } else { none }
+}
+
+// The least and the most hundredths of a cent that the offset can be.
+fn Offset.float_bounds(self) -> (F64, F64) {
   var sum = 0.0, size = 0.0
   for factor, power in @powers {
     term = F64(power) * F64(hundredths_per_log(factor)) * F64(factor).log2()
@@ -182,18 +188,43 @@ fn Offset.hundredths_by_floats(self) -> Int? {
 
   // Each term is rounded a few times as it's worked out, and once more as it's added.
   doubt = size * F64(@powers.size + 8) * F64.epsilon()
-  (least, most) = ((sum - doubt).round(), (sum + doubt).round())
-  if least == most { least.to_int() } else { none }
+  (sum - doubt, sum + doubt)
 }
 
 fn Offset.fine_hundredths(self) -> Int {
+  halves = @fine_sum(log_places).shr(log_places - 1)
+  halves.add_int(1).shr(1).to_int() else panic("no piece that fits in memory drifts so far")
+}
+
+// The offset in hundredths of a cent, times 2^places.
+fn Offset.fine_sum(self, places: Int) -> Integer {
   var sum = Integer.from_int(0)
   for factor, power in @powers {
-    sum = sum.add(fine_log2(factor).to_integer().mul_int(hundredths_per_log(factor)).mul_int(power))
+    log = fine_log2(factor, places).to_integer()
+    sum = sum.add(log.mul_int(hundredths_per_log(factor)).mul_int(power))
   }
 
-  halves = sum.shr(log_places - 1)
-  halves.add_int(1).shr(1).to_int() else panic("no piece that fits in memory drifts so far")
+  sum
+}
+
+// Whether the offset is below 0, however slightly.
+pub fn Offset.is_flat(self) -> Bool {
+  (low, high) = @float_bounds()
+  if high < 0.0 { return true }
+  if low > 0.0 or @is_same(Offset.zero()) { return false }
+
+  // Each logarithm is out by up to 4 in its last place, however many it has. The offset isn't 0, so
+  // with enough places the sum outgrows that.
+  var doubt = Integer.from_int(0), places = log_places
+  for factor, power in @powers {
+    doubt = doubt.add(Integer.from_int(power).abs().mul_int(4 * hundredths_per_log(factor)))
+  }
+
+  loop {
+    sum = @fine_sum(places)
+    if sum.abs().compare(doubt) > 0 { return sum.sign() < 0 }
+    places *= 2
+  }
 }
 
 // An octave has 120,000 hundredths of a cent.

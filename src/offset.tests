@@ -1,3 +1,5 @@
+import ./factors { coprime_factors }
+
 fn offset(top: Positive, bottom: Positive, semitones: Int) -> Offset {
   Offset.of(Ratio { top, bottom }, semitones, [2, 3, 5, 7])
 }
@@ -43,4 +45,24 @@ test "many steps that cancel leave exactly nothing" {
   for _ in 0..1000 { total = total.minus(offset(3, 2, 7)) }
   expect total.is_same(Offset.zero())
   expect total.cents() == 0
+}
+
+test "a ratio is flat exactly when its top is the smaller term" (top: Positive, other: Positive) {
+  bottom = each(other, top, max(top - 1, 1))
+  factors = coprime_factors([top, bottom])
+  expect Offset.of(Ratio { top, bottom }, 0, factors).is_flat() == (top < bottom)
+  expect Offset.of(Ratio { top: bottom, bottom: top }, 0, factors).is_flat() == (bottom < top)
+}
+
+// The logarithm's differences shrink by about 2^63 with each order, and alternate in sign. So the
+// ninth is over 500 binary places from 0.
+test "an offset has a direction, however slight it is" {
+  terms: List<Positive> = List.filled_by(10, at => Int.max_value() - 9 + at)
+  factors = coprime_factors(terms)
+  var offsets = terms.map(top => Offset.of(Ratio { top, bottom: 1 }, 0, factors))
+  for order in 1..=9 {
+    offsets = List.filled_by(offsets.size - 1, at => offsets[at + 1].minus(offsets[at]))
+    expect offsets[0].is_flat() == (order % 2 == 0)
+    expect Offset.zero().minus(offsets[0]).is_flat() == (order % 2 == 1)
+  }
 }
