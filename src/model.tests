@@ -282,7 +282,7 @@ pub fn report(table: Map<Int, ModelRatio>, chords: [Written]) -> Text {
   var rows: List<List<Text>> = [
     ["line", "label", "root", "drift", "slip", "key", "key drift", "tuned from", ""],
   ]
-  var keynote: Int? = none, key = sound(1, 1, 0)
+  var keynote: Int? = none, key = sound(1, 1, 0), moves = List<Text>(), total = sound(1, 1, 0)
   var conflicts = "", flagged = 0
   var root = sound(1, 1, 0), sounding = Map<Int, Sound>(), roots = Map<Int, Sound>()
   for index, chord in chords {
@@ -307,7 +307,17 @@ pub fn report(table: Map<Int, ModelRatio>, chords: [Written]) -> Text {
     if demands.first() is some((name, demanded)) {
       root = demanded
       source = "held {name}"
-      if keynote is some(note) { key = root.over(table[root_note - note].sound()) }
+      if keynote is some(note) {
+        moved = root.over(table[root_note - note].sound())
+        if moved != key {
+          step = moved.over(key)
+          verb = if step.top.compare(step.bottom) > 0 { "raises" } else { "lowers" }
+          moves.push("line {chord.line}: held {name} {verb} the key by {gap_text(moved, key)}.\n")
+          total = total.times(step)
+        }
+
+        key = moved
+      }
     } else if keynote is some(note) {
       root = key.times(table[root_note - note].sound()).in_first_octave()
       source = "the key"
@@ -349,7 +359,14 @@ pub fn report(table: Map<Int, ModelRatio>, chords: [Written]) -> Text {
   table_text = columns(rows, if keynote is none { [5, 6] } else { [] })
   var report = "{table_text}\nThe last root, {last_root}, is {ending(root)} piano tuning.\n"
   if keynote is some(note) {
-    report += "The key, {note_name(note)}, is {ending(key)} piano tuning.\n"
+    report += "The key, {note_name(note)}, is {ending(key)} piano tuning.\n\n"
+    report += match moves.size {
+      0 => "No held note moves the key.\n"
+      1 => "Held notes move the key in 1 chord, by {total.drift()} cents in all:\n"
+      count => "Held notes move the key in {count} chords, by {total.drift()} cents in all:\n"
+    }
+
+    report += moves.join("")
   }
 
   if flagged == 0 { return report }

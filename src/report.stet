@@ -25,6 +25,9 @@ spec data Step {
   conflicts: List<Conflict>,
 }
 
+// A held note that moved the keynote, as it tuned the chord on this line.
+data Move { line: Int, note: Note, shift: Offset }
+
 type Trace {
   tuning: Tuning,
   key: Key? = none,       // as it now stands
@@ -32,6 +35,7 @@ type Trace {
   last_root: Note? = none,
   latest_drifts: Map<PianoKey, Offset> = Map(),  // of each root so far
   rows: List<List<Text>>,
+  moves: List<Move> = [],
   flagged_chords: Int = 0,
   conflict_lines: Text = "",
   steps: ProofOnly<List<Step>> = proof_only([]),
@@ -209,8 +213,14 @@ fn Trace.sing(edit self, line: Line, chord: Chord, ratios: RatioTable) {
   conflicts = find_conflicts(@tuning, chord)
   tuning = @tuning.next(chord, free_root)
 
-  // The keynote follows the root, so that it stays pure.
-  if edit @key is some(key) { key.pitch = key.pitch.plus(tuning.root.minus(free_root)) }
+  // If a held note puts the root anywhere else, the keynote moves with it.
+  if edit @key is some(key)
+      and chord.first_held() is some(part)
+      and not tuning.root.is_same(free_root) {
+    shift = tuning.root.minus(free_root)
+    key.pitch = key.pitch.plus(shift)
+    @moves.push(Move { line: line.number, note: part.note, shift })
+  }
 
   source = match chord.first_held() {
     some(part) => "held {part.note}"
@@ -271,6 +281,25 @@ fn describe(conflict: Conflict, chord: Chord) -> Text {
     + "{second} at {cents.signed(conflict.second.root)}."
 }
 
+fn total_of(moves: [Move]) -> Offset {
+  var total = Offset.zero()
+  for move in moves { total = total.plus(move.shift) }
+  total
+}
+
+fn list_moves(moves: [Move]) -> Text {
+  if moves.is_empty() { return "No held note moves the key.\n" }
+
+  var list = "Held notes move the key in {moves.size.with_noun("chord", "chords")}, "
+    + "by {cents.signed(total_of(moves))} cents in all:\n"
+  for Move { line, note, shift } in moves {
+    verb = if shift.is_flat() { "lowers" } else { "raises" }
+    list.add("line {line}: held {note} {verb} the key by {cents.gap(shift)}.\n")
+  }
+
+  list
+}
+
 fn Trace.report(self) -> Text {
   claim fails == @steps.is_empty()
 
@@ -280,7 +309,8 @@ fn Trace.report(self) -> Text {
   var report = unicode.format_table(@rows, alignments)
   report.add("\nThe last root, {last_root}, is {cents.against_piano(@tuning.root)}.\n")
   if @last_key is some(key) {
-    report.add("The key, {key.note}, is {cents.against_piano(key.pitch)}.\n")
+    report.add("The key, {key.note}, is {cents.against_piano(key.pitch)}.\n\n")
+    report.add(list_moves(@moves))
   }
 
   if @flagged_chords > 0 {
