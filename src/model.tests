@@ -444,6 +444,8 @@ pub type ChordTypo =
   | not_utf8
   | lone_cr
   | key_label
+  | held_keynote
+  | late_key
 
 // Returns the notes for the line of `chords[at]`, or none if that chord can't have this mistake.
 pub fn spoil_chord(chords: [Written], at: Size, typo: ChordTypo) -> (List<u8>, Text)? {
@@ -475,8 +477,15 @@ pub fn spoil_chord(chords: [Written], at: Size, typo: ChordTypo) -> (List<u8>, T
 
       (concat(["{notes} ~{note_name(silent.note)}"]), "{note_name(silent.note)} {why}")
     }
-    :key_label if chords[at].style.label is not :missing => none
+    :key_label | :held_keynote | :late_key if chords[at].style.label is not :missing => none
     :key_label => (concat(["Key: {notes}"]), "a key line has no colon, as in key G or key F# minor")
+    :held_keynote => (
+      concat(["key ~{note_name(last)}"]),
+      "expected key and one note with no ~, such as key G or key F# minor",
+    )
+    :late_key if at == 0 or not chords[0].keys.is_empty() => none
+    :late_key =>
+      (concat(["key {note_name(last)}"]), "the first key line has to come before the first chord")
     :not_utf8 => (concat([notes, [0xe9]]), "this isn't UTF-8 text")
     :lone_cr =>
       (concat(["{notes}\r{notes}"]), "lines have to end with LF or CR LF, and not CR alone")
