@@ -234,13 +234,13 @@ fn Trace.sing(edit self, line: Line, chord: Chord, ratios: RatioTable) {
     chord.root.text(),
     cents.signed(tuning.root),
     @slip(chord.root, tuning.root).map(slip => cents.signed(slip)) else "",
+    source,
   ]
   if @key is some(key) {
-    row.push(key.note.text())
-    row.push(cents.signed(key.pitch))
+    row.insert(5, key.note.text())
+    row.insert(6, cents.signed(key.pitch))
   }
 
-  row.push(source)
   if not conflicts.is_empty() {
     row.push("CONFLICT")
     @flagged_chords += 1
