@@ -1,5 +1,6 @@
 // Key lines, such as `key F# minor`, and the keynote that the choir tunes its roots from.
 import unicode
+import ./factors { Factor }
 import ./notation { Interval, Note }
 import ./offset { Offset }
 import ./ratios { RatioTable }
@@ -42,4 +43,47 @@ pub fn Key.pure_pitch(self, line: Line, note: Note, ratios: RatioTable) -> Offse
   )
 
   @pitch.plus(pure)
+}
+
+// What the key lines say, worked out from the piece alone.
+
+// The note on the last key line.
+pub spec fn keynote_after(lines: [Line]) -> Note? {
+  last = try lines.last()
+  if is_key_line(last) { keynote_on(last) } else { keynote_after(lines[..lines.size - 1]) }
+}
+
+// The interval that a key line needs after these lines. The first needs none, and nor does one that
+// stays on the same piano key.
+pub spec fn change_of_key(earlier: [Line], line: Line) -> Interval? {
+  (from, to) = (try keynote_after(earlier), try keynote_on(line))
+  if from.key() == to.key() { none } else { Interval.between(from, to) }
+}
+
+// How far the key lines take the keynote from the piano, in powers of `factor`.
+pub spec fn changed_by(lines: [Line], ratios: RatioTable, factor: Factor) -> Int {
+  last = lines.last() else return 0
+  earlier = lines[..lines.size - 1]
+  if is_key_line(last)
+      and change_of_key(earlier, last) is some(interval)
+      and ratios.offset_of(interval) is some(pure) {
+    changed_by(earlier, ratios, factor) + pure.power(factor)
+  } else {
+    changed_by(earlier, ratios, factor)
+  }
+}
+
+// The key line is miswritten, is the first but follows a chord, or needs an interval that's
+// missing.
+pub spec fn is_wrong_key_line(earlier: [Line], line: Line, ratios: RatioTable) -> Bool {
+  keynote_on(line) is none
+    or (keynote_after(earlier) is none and not earlier.is_empty())
+    or (change_of_key(earlier, line) is some(interval) and ratios.offset_of(interval) is none)
+}
+
+// `pitch` is exactly the table's interval from the keynote up to `note`, above the keynote.
+pub spec fn Key.is_pure(self, note: Note, pitch: Offset, ratios: RatioTable) -> Bool {
+  ratios.offset_of(Interval.between(@note, note)) is some(pure) and every factor: Factor {
+    pitch.power(factor) == @pitch.power(factor) + pure.power(factor)
+  }
 }

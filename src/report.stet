@@ -1,4 +1,6 @@
 // Follows a piece from chord to chord, and writes what the director reads.
+part proofs/report
+
 import unicode
 import ./cents
 import ./chord { Chord }
@@ -6,9 +8,11 @@ import ./conflicts {
   Conflict, are_true_to_pitch, find_conflicts, flagged_exactly_when_pitches_disagree,
 }
 import ./factors { Factor }
-import ./key { Key, is_key_line }
-import ./notation { Note, PianoKey }
-import ./offset { Offset }
+import ./key {
+  Key, change_of_key, keynote_on, changed_by, is_key_line, is_wrong_key_line, keynote_after,
+}
+import ./notation { Interval, Note, PianoKey }
+import ./offset { Offset, same_exactly_when_equal }
 import ./ratios { RatioTable }
 import ./source { Line, Mistake, Source }
 import ./tuning { NotSounding, Tuning, next_keeps_factors }
@@ -23,6 +27,8 @@ spec data Step {
   free_root: Offset,
   after: Tuning,
   conflicts: List<Conflict>,
+  key: Key?,  // once the chord is tuned
+  move: Move?,
 }
 
 // A held note that moved the keynote, as it tuned the chord on this line.
@@ -44,6 +50,13 @@ type Trace {
   claim every at, step in @steps { step.is_tuned() and ends_at(@steps[..at], step.before) }
   claim ends_at(@steps, @tuning)
   claim @last_root == @steps.last()?.chord.root
+  claim match @steps.last() {
+    some(last) => identical(@last_key, last.key)
+    none => @last_key is none
+  }
+
+  // Each step's move is listed, in order, and there are no others.
+  claim identical(@moves, moves_in(@steps))
 
   // Each has its own row, which is flagged exactly when that step found a conflict.
   claim @rows.size == @steps.size + 1
@@ -71,22 +84,55 @@ spec fn latest_drift(steps: [Step], key: PianoKey) -> Offset? {
   }
 }
 
+spec fn moves_in(steps: [Step]) -> [Move] {
+  last = steps.last() else return []
+  earlier = moves_in(steps[..steps.size - 1])
+  if last.move is some(move) { earlier + [move] } else { earlier }
+}
+
+spec fn moved_by(moves: [Move], factor: Factor) -> Int {
+  last = moves.last() else return 0
+  moved_by(moves[..moves.size - 1], factor) + last.shift.power(factor)
+}
+
 spec fn Step.is_tuned(self) -> Bool {
   opaque
   @before.next(@chord, @free_root) returns after
     and identical(@after, after)
     and find_conflicts(@before, @chord) returns conflicts
     and identical(@conflicts, conflicts)
+    and (@key is not none or identical(@free_root, @before.root))
+    and if @move is some(move) { @is_moved_by(move) } else { true }
+}
+
+// The move names the note that tuned the chord, and how far that took the root from its place.
+spec fn Step.is_moved_by(self, move: Move) -> Bool {
+  move.line == @line
+    and @chord.first_held() is some(part)
+    and move.note == part.note
+    and every factor: Factor {
+      move.shift.power(factor) == @after.root.power(factor) - @free_root.power(factor)
+    }
 }
 
 spec fn Step.is_shown_by(self, row: [Text]) -> Bool {
   opaque
-  row.size >= 6
+  width = if @key is none { 6 } else { 8 }
+  row.size >= width
     and row[0] == signed_decimal(@line)
     and row[1] == @chord.label
     and row[2] == @chord.root.text()
     and row[3] == cents.signed(@after.root)
-    and if @conflicts.is_empty() { row.size == 6 } else { row.size == 7 and row[6] == "CONFLICT" }
+    and (if @key is some(key) {
+      row[5] == key.note.text() and row[6] == cents.signed(key.pitch)
+    } else {
+      true
+    })
+    and if @conflicts.is_empty() {
+      row.size == width
+    } else {
+      row.size == width + 1 and row[width] == "CONFLICT"
+    }
 }
 
 // The step is that of the chord on this line, and its conflicts are those that a listener hears.
@@ -98,35 +144,65 @@ spec fn Step.sings(self, line: Line, ratios: RatioTable) -> Bool {
     and are_true_to_pitch(@conflicts, @before, @chord, ratios.factors)
 }
 
+// The root is pure above the keynote, and there's a move exactly when a listener would hear one.
+spec fn Step.keeps_to_key(self, ratios: RatioTable) -> Bool {
+  opaque
+  key = @key else return @move is none
+  key.is_pure(@chord.root, @after.root, ratios)
+    and (@move is none)
+      == @after.root.distance(ratios.factors).is_same(@free_root.distance(ratios.factors))
+}
+
+// The keynote is exactly the first, changed by these key lines and these moves.
+spec fn is_key_after(key: Key?, lines: [Line], moves: [Move], ratios: RatioTable) -> Bool {
+  key?.note == keynote_after(lines) and every factor: Factor {
+    (key?.pitch.power(factor) else 0) == changed_by(lines, ratios, factor) + moved_by(moves, factor)
+  }
+}
+
+// Each line is a sound key line, or else has the next step, which is in the key as it then stands.
+spec fn are_sung(lines: [Line], steps: [Step], ratios: RatioTable) -> Bool {
+  line = lines.last() else return steps.is_empty()
+  earlier = lines[..lines.size - 1]
+  if is_key_line(line) {
+    return not is_wrong_key_line(earlier, line, ratios) and are_sung(earlier, steps, ratios)
+  }
+
+  steps.last() is some(step)
+    and step.sings(line, ratios)
+    and step.keeps_to_key(ratios)
+    and is_key_after(step.key, lines, moves_in(steps), ratios)
+    and are_sung(earlier, steps[..steps.size - 1], ratios)
+}
+
 pub fn trace_piece(piece: [u8], ratios: RatioTable) -> Text {
   Trace.of(Source.of(piece), ratios).report()
 }
 
 fn Trace.of(source: Source, ratios: RatioTable) -> Trace {
-  // Every line is sung, once and in order.
+  // Every chord is sung and every key line is applied, once and in order.
   claim if succeeds {
-    source.unreadable is none
-      and result.steps.size == source.lines.size
-      and every at, step in result.steps { step.sings(source.lines[at], ratios) }
+    source.unreadable is none and are_sung(source.lines, result.steps, ratios)
   }
 
   // A piece is only refused for a mistake, which is given with its line.
   claim if fails Mistake(mistake) {
     source.unreadable == mistake or any at, line in source.lines {
-      line.number == mistake.line and has_mistake(source.lines, at, ratios)
+      line.number == mistake.line and has_mistake(source.lines[..at], line, ratios)
     }
   }
 
   var trace = Trace { tuning: Tuning.start(), rows: [headings(is_in_key: false)] }
   for at, line in source.lines {
-    invariant trace.steps.size == at and trace.tuning.is_over(ratios.factors)
-    invariant every done, step in trace.steps { step.sings(source.lines[done], ratios) }
-    invariant at == 0
-      or (Chord.parse(source.lines[at - 1], ratios) returns last
-        and every part in last.parts { trace.tuning.pitches.has(part.note.key()) })
+    invariant trace.has_followed(source.lines[..at], ratios)
 
+    spec earlier = source.lines[..at]
+    spec before = trace
+    prove source.lines[..at + 1] == earlier + [line]
+    proof refusal_is_a_mistake(before, earlier, line, ratios)
     if is_key_line(line) {
       trace.change_key(line, ratios)
+      proof key_line_is_followed(before, trace, earlier, line, ratios)
       continue
     }
 
@@ -141,32 +217,30 @@ fn Trace.of(source: Source, ratios: RatioTable) -> Trace {
       )
     }
 
-    // The new step is tuned from the one before, so the lemmas about one chord apply to it.
-    spec step = trace.steps[at]
-    prove step.is_tuned() and step.before.can_hold(chord)
-    prove identical(step.after, step.before.next(chord, step.free_root)) by {
-      unfold step.is_tuned()
-    }
-
-    proof next_keeps_factors(step.before, chord, step.free_root, step.after, ratios.factors)
-    proof flagged_exactly_when_pitches_disagree(step.before, chord, step.conflicts, ratios.factors)
+    proof chord_is_followed(before, trace, earlier, line, chord, ratios)
   }
 
   if source.unreadable is some(mistake) { fail mistake }
   trace
 }
 
-// The line isn't a chord, or it holds a note that the line before doesn't have.
-spec fn has_mistake(lines: [Line], at: Int, ratios: RatioTable) -> Bool {
-  require 0 <= at < lines.size
+// The last chord among these lines has a note on this key.
+spec fn is_sounding(key: PianoKey, lines: [Line], ratios: RatioTable) -> Bool {
+  last = lines.last() else return false
+  if is_key_line(last) { return is_sounding(key, lines[..lines.size - 1], ratios) }
+  Chord.parse(last, ratios) returns chord and any part in chord.parts { part.note.key() == key }
+}
 
-  if Chord.parse(lines[at], ratios) returns chord {
-    any part in chord.parts {
-      part.is_held
-        and (at == 0
-          or (Chord.parse(lines[at - 1], ratios) returns last
-            and every other in last.parts { other.note.key() != part.note.key() }))
-    }
+// The line is a wrong key line or isn't a chord, the table can't place its root in the key, or it
+// holds a note that the chord before doesn't have.
+spec fn has_mistake(earlier: [Line], line: Line, ratios: RatioTable) -> Bool {
+  if is_key_line(line) { return is_wrong_key_line(earlier, line, ratios) }
+  if Chord.parse(line, ratios) returns chord {
+    (keynote_after(earlier) is some(keynote)
+        and ratios.offset_of(Interval.between(keynote, chord.root)) is none)
+      or any part in chord.parts {
+        part.is_held and not is_sounding(part.note.key(), earlier, ratios)
+      }
   } else {
     true
   }
@@ -181,6 +255,10 @@ fn headings(is_in_key: Bool) -> List<Text> {
 }
 
 fn Trace.change_key(edit self, line: Line, ratios: RatioTable) {
+  claim succeeds == (old self).can_change_key(line, ratios)
+  claim if succeeds { @has_changed_key(old self, line, ratios) }
+  claim if fails Mistake(mistake) { mistake.line == line.number }
+
   key = Key.set_by(line, @key, ratios)
   if @key is none {
     if @last_root is not none {
@@ -194,14 +272,10 @@ fn Trace.change_key(edit self, line: Line, ratios: RatioTable) {
 }
 
 fn Trace.sing(edit self, line: Line, chord: Chord, ratios: RatioTable) {
-  claim succeeds == (old @tuning).can_hold(chord)
-  claim if succeeds {
-    @steps.last() is some(step)
-      and identical(@steps, old @steps + [step])
-      and step.line == line.number
-      and identical(step.chord, chord)
-      and identical(step.before, old @tuning)
-  }
+  proved require @is_over(ratios.factors), chord.is_over(ratios.factors)
+  claim succeeds == (old self).can_sing(chord, ratios)
+  claim if succeeds { @has_sung(old self, line, chord, ratios) }
+  claim if fails Mistake(mistake) { mistake.line == line.number }
 
   // With nothing held, the root is pure above the keynote. With no key, the drift stays as it was.
   free_root = if @key is some(key) {
@@ -212,14 +286,16 @@ fn Trace.sing(edit self, line: Line, chord: Chord, ratios: RatioTable) {
 
   conflicts = find_conflicts(@tuning, chord)
   tuning = @tuning.next(chord, free_root)
+  prove free_root.is_over(ratios.factors)
+  proof next_keeps_factors(@tuning, chord, free_root, tuning, ratios.factors)
+  proof flagged_exactly_when_pitches_disagree(@tuning, chord, conflicts, ratios.factors)
 
   // If a held note puts the root anywhere else, the keynote moves with it.
-  if edit @key is some(key)
-      and chord.first_held() is some(part)
-      and not tuning.root.is_same(free_root) {
-    shift = tuning.root.minus(free_root)
-    key.pitch = key.pitch.plus(shift)
-    @moves.push(Move { line: line.number, note: part.note, shift })
+  move = if @key is none { none } else { find_move(line, chord, tuning.root, free_root) }
+  slip = @slip(chord.root, tuning.root)
+  if edit @key is some(key) and move is some(found) {
+    key.pitch = key.pitch.plus(found.shift)
+    @moves.push(found)
   }
 
   source = match chord.first_held() {
@@ -233,7 +309,7 @@ fn Trace.sing(edit self, line: Line, chord: Chord, ratios: RatioTable) {
     chord.label,
     chord.root.text(),
     cents.signed(tuning.root),
-    @slip(chord.root, tuning.root).map(slip => cents.signed(slip)) else "",
+    slip.map(offset => cents.signed(offset)) else "",
     source,
   ]
   if @key is some(key) {
@@ -251,14 +327,30 @@ fn Trace.sing(edit self, line: Line, chord: Chord, ratios: RatioTable) {
   }
 
   @steps = proof_only(
-    @steps
-      + [Step { line: line.number, chord, before: @tuning, free_root, after: tuning, conflicts }]
+    @steps + [
+      Step {
+        line: line.number,
+        chord,
+        before: @tuning,
+        free_root,
+        after: tuning,
+        conflicts,
+        key: @key,
+        move,
+      },
+    ]
   )
   @rows.push(row)
   @last_key = @key
   @last_root = chord.root
   @latest_drifts[chord.root.key()] = tuning.root
   @tuning = tuning
+}
+
+fn find_move(line: Line, chord: Chord, root: Offset, free_root: Offset) -> Move? {
+  part = try chord.first_held()
+  if root.is_same(free_root) { return none }
+  Move { line: line.number, note: part.note, shift: root.minus(free_root) }
 }
 
 // How far the root has moved since the last chord on it. Part of a drift is just that pure
@@ -282,8 +374,15 @@ fn describe(conflict: Conflict, chord: Chord) -> Text {
 }
 
 fn total_of(moves: [Move]) -> Offset {
+  claim every factor: Factor { result.power(factor) == moved_by(moves, factor) }
+
   var total = Offset.zero()
-  for move in moves { total = total.plus(move.shift) }
+  for at, move in moves {
+    invariant every factor: Factor { total.power(factor) == moved_by(moves[..at], factor) }
+
+    total = total.plus(move.shift)
+  }
+
   total
 }
 

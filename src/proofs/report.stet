@@ -1,0 +1,187 @@
+// Why following a piece one line at a time gives what Trace.of claims of the whole piece.
+part of report
+
+// All that has to be known about the lines so far, to go on to the next.
+spec fn Trace.has_followed(self, lines: [Line], ratios: RatioTable) -> Bool {
+  opaque
+  are_sung(lines, @steps, ratios)
+    and is_key_after(@key, lines, @moves, ratios)
+    and (@key is not none or @steps.size == lines.size)
+    and @is_over(ratios.factors)
+    and every key: PianoKey {
+      if is_sounding(key, lines, ratios) { @tuning.pitches.has(key) }
+    }
+}
+
+spec fn Trace.is_over(self, factors: [Factor]) -> Bool {
+  @tuning.is_over(factors) and if @key is some(key) { key.pitch.is_over(factors) } else { true }
+}
+
+// Key lines.
+
+spec fn Trace.can_change_key(self, line: Line, ratios: RatioTable) -> Bool {
+  note = keynote_on(line) else return false
+  key = @key else return @steps.is_empty()
+  key.note.key() == note.key() or ratios.offset_of(Interval.between(key.note, note)) is not none
+}
+
+spec fn Trace.has_changed_key(self, before: Trace, line: Line, ratios: RatioTable) -> Bool {
+  identical(@steps, before.steps)
+    and identical(@tuning, before.tuning)
+    and @key is some(to)
+    and keynote_on(line) == to.note
+    and match before.key {
+      some(from) if from.note.key() == to.note.key() => identical(to.pitch, from.pitch)
+      some(from) => from.is_pure(to.note, to.pitch, ratios)
+      none => every factor: Factor { to.pitch.power(factor) == 0 }
+    }
+}
+
+proof fn key_line_is_followed(
+  before: Trace,
+  after: Trace,
+  earlier: [Line],
+  line: Line,
+  ratios: RatioTable,
+) {
+  require before.has_followed(earlier, ratios), is_key_line(line)
+  require before.can_change_key(line, ratios), after.has_changed_key(before, line, ratios)
+  claim after.has_followed(earlier + [line], ratios)
+
+  lines = earlier + [line]
+  prove lines[..lines.size - 1] == earlier
+  prove before.key?.note == keynote_after(earlier)
+  prove not is_wrong_key_line(earlier, line, ratios)
+  prove are_sung(lines, after.steps, ratios)
+  prove identical(after.moves, before.moves)
+  prove is_key_after(after.key, lines, after.moves, ratios)
+  prove every key: PianoKey {
+    is_sounding(key, lines, ratios) == is_sounding(key, earlier, ratios)
+  }
+}
+
+// Chords.
+
+spec fn Trace.can_sing(self, chord: Chord, ratios: RatioTable) -> Bool {
+  @tuning.can_hold(chord) and match @key {
+    some(key) => ratios.offset_of(Interval.between(key.note, chord.root)) is not none
+    none => true
+  }
+}
+
+spec fn Trace.has_sung(self, before: Trace, line: Line, chord: Chord, ratios: RatioTable) -> Bool {
+  @steps.last() is some(step)
+    and identical(@steps, before.steps + [step])
+    and step.line == line.number
+    and identical(step.chord, chord)
+    and identical(step.before, before.tuning)
+    and identical(step.key, @key)
+    and step.follows_key(before.key, ratios)
+    and step.after.is_over(ratios.factors)
+    and step.free_root.is_over(ratios.factors)
+    and are_true_to_pitch(step.conflicts, step.before, step.chord, ratios.factors)
+    and every part in chord.parts { step.after.pitches.has(part.note.key()) }
+}
+
+// The root would be pure above the key `before`, and the key moves just as far as the root does.
+spec fn Step.follows_key(self, before: Key?, ratios: RatioTable) -> Bool {
+  from = before else return @key is none and @move is none
+  from.is_pure(@chord.root, @free_root, ratios)
+    and @key is some(to)
+    and to.note == from.note
+    and (@move is none)
+      == (every factor: Factor { @after.root.power(factor) == @free_root.power(factor) })
+    and every factor: Factor {
+      to.pitch.power(factor) - from.pitch.power(factor)
+        == @after.root.power(factor) - @free_root.power(factor)
+    }
+}
+
+proof fn chord_is_followed(
+  before: Trace,
+  after: Trace,
+  earlier: [Line],
+  line: Line,
+  chord: Chord,
+  ratios: RatioTable,
+) {
+  require before.has_followed(earlier, ratios), not is_key_line(line)
+  require Chord.parse(line, ratios) returns parsed and identical(chord, parsed)
+  require before.can_sing(chord, ratios), after.has_sung(before, line, chord, ratios)
+  claim after.has_followed(earlier + [line], ratios)
+
+  (lines, step) = (earlier + [line], after.steps[before.steps.size])
+  prove lines[..lines.size - 1] == earlier
+  prove identical(after.steps[..after.steps.size - 1], before.steps)
+  prove step.is_tuned() and identical(after.tuning, step.after)
+  prove before.tuning.is_over(ratios.factors)
+  prove if before.key is some(key) { key.pitch.is_over(ratios.factors) }
+  step_is_sung(step, before.key, line, ratios)
+  prove is_key_after(before.key, earlier, before.moves, ratios)
+  prove identical(
+    after.moves,
+    if step.move is some(move) { before.moves + [move] } else { before.moves },
+  )
+  key_is_moved(step, before.key, before.moves, after.moves, earlier, line, ratios)
+  prove are_sung(lines, after.steps, ratios)
+  prove every key: PianoKey {
+    if is_sounding(key, lines, ratios) { after.tuning.pitches.has(key) }
+  }
+}
+
+// Comparing the two roots' powers is as good as comparing their pitches.
+proof fn step_is_sung(step: Step, before: Key?, line: Line, ratios: RatioTable) {
+  require step.is_tuned(), step.follows_key(before, ratios), step.line == line.number
+  require Chord.parse(line, ratios) returns chord and identical(step.chord, chord)
+  require step.after.is_over(ratios.factors), step.free_root.is_over(ratios.factors)
+  require are_true_to_pitch(step.conflicts, step.before, step.chord, ratios.factors)
+  require if before is some(key) { key.pitch.is_over(ratios.factors) }
+  claim step.sings(line, ratios) and step.keeps_to_key(ratios)
+  claim if step.key is some(key) { key.pitch.is_over(ratios.factors) }
+
+  same_exactly_when_equal(step.after.root, step.free_root, ratios.factors)
+}
+
+// A chord changes the keynote by just the move that's listed for it, if any is.
+proof fn key_is_moved(
+  step: Step,
+  before: Key?,
+  listed: [Move],
+  moves: [Move],
+  earlier: [Line],
+  line: Line,
+  ratios: RatioTable,
+) {
+  require step.is_tuned(), step.follows_key(before, ratios), not is_key_line(line)
+  require is_key_after(before, earlier, listed, ratios)
+  require identical(moves, if step.move is some(move) { listed + [move] } else { listed })
+  claim is_key_after(step.key, earlier + [line], moves, ratios)
+
+  lines = earlier + [line]
+  prove lines[..lines.size - 1] == earlier
+  prove every factor: Factor {
+    changed_by(lines, ratios, factor) == changed_by(earlier, ratios, factor)
+  }
+
+  if step.move is some(move) {
+    prove step.is_moved_by(move)
+    prove identical(moves[..moves.size - 1], listed)
+    prove every factor: Factor {
+      moved_by(moves, factor) == moved_by(listed, factor) + move.shift.power(factor)
+    }
+  }
+}
+
+// Mistakes.
+
+proof fn refusal_is_a_mistake(trace: Trace, earlier: [Line], line: Line, ratios: RatioTable) {
+  require trace.has_followed(earlier, ratios)
+  claim has_mistake(earlier, line, ratios)
+    or if is_key_line(line) {
+      trace.can_change_key(line, ratios)
+    } else {
+      Chord.parse(line, ratios) returns chord and trace.can_sing(chord, ratios)
+    }
+
+  prove trace.key?.note == keynote_after(earlier)
+}
