@@ -187,9 +187,7 @@ fn Trace.of(source: Source, ratios: RatioTable) -> Trace {
 
   // A piece is only refused for a mistake, which is given with its line.
   claim if fails Mistake(mistake) {
-    source.unreadable == mistake or any at, line in source.lines {
-      line.number == mistake.line and has_mistake(source.lines[..at], line, ratios)
-    }
+    source.unreadable == mistake or has_mistake_on(mistake.line, source.lines, ratios)
   }
 
   var trace = Trace { tuning: Tuning.start(), rows: [headings(is_in_key: false)] }
@@ -200,6 +198,10 @@ fn Trace.of(source: Source, ratios: RatioTable) -> Trace {
     spec before = trace
     prove source.lines[..at + 1] == earlier + [line]
     proof refusal_is_a_mistake(before, earlier, line, ratios)
+    prove if has_mistake(earlier, line, ratios) {
+      has_mistake_on(line.number, source.lines, ratios)
+    }
+
     if is_key_line(line) {
       trace.change_key(line, ratios)
       proof key_line_is_followed(before, trace, earlier, line, ratios)
@@ -229,6 +231,13 @@ spec fn is_sounding(key: PianoKey, lines: [Line], ratios: RatioTable) -> Bool {
   last = lines.last() else return false
   if is_key_line(last) { return is_sounding(key, lines[..lines.size - 1], ratios) }
   Chord.parse(last, ratios) returns chord and any part in chord.parts { part.note.key() == key }
+}
+
+spec fn has_mistake_on(number: Int, lines: [Line], ratios: RatioTable) -> Bool {
+  opaque
+  any at, line in lines {
+    line.number == number and has_mistake(lines[..at], line, ratios)
+  }
 }
 
 // The line is a wrong key line or isn't a chord, the table can't place its root in the key, or it
@@ -377,11 +386,7 @@ fn total_of(moves: [Move]) -> Offset {
   claim every factor: Factor { result.power(factor) == moved_by(moves, factor) }
 
   var total = Offset.zero()
-  for at, move in moves {
-    invariant every factor: Factor { total.power(factor) == moved_by(moves[..at], factor) }
-
-    total = total.plus(move.shift)
-  }
+  for move in moves { total = total.plus(move.shift) }
 
   total
 }

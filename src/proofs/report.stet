@@ -114,19 +114,8 @@ proof fn chord_is_followed(
   prove lines[..lines.size - 1] == earlier
   prove identical(after.steps[..after.steps.size - 1], before.steps)
   prove step.is_tuned() and identical(after.tuning, step.after)
-  prove before.tuning.is_over(ratios.factors)
-  prove if before.key is some(key) { key.pitch.is_over(ratios.factors) }
   step_is_sung(step, before.key, line, ratios)
-  prove is_key_after(before.key, earlier, before.moves, ratios)
-  prove identical(
-    after.moves,
-    if step.move is some(move) { before.moves + [move] } else { before.moves },
-  )
   key_is_moved(step, before.key, before.moves, after.moves, earlier, line, ratios)
-  prove are_sung(lines, after.steps, ratios)
-  prove every key: PianoKey {
-    if is_sounding(key, lines, ratios) { after.tuning.pitches.has(key) }
-  }
 }
 
 // Comparing the two roots' powers is as good as comparing their pitches.
@@ -156,20 +145,6 @@ proof fn key_is_moved(
   require is_key_after(before, earlier, listed, ratios)
   require identical(moves, if step.move is some(move) { listed + [move] } else { listed })
   claim is_key_after(step.key, earlier + [line], moves, ratios)
-
-  lines = earlier + [line]
-  prove lines[..lines.size - 1] == earlier
-  prove every factor: Factor {
-    changed_by(lines, ratios, factor) == changed_by(earlier, ratios, factor)
-  }
-
-  if step.move is some(move) {
-    prove step.is_moved_by(move)
-    prove identical(moves[..moves.size - 1], listed)
-    prove every factor: Factor {
-      moved_by(moves, factor) == moved_by(listed, factor) + move.shift.power(factor)
-    }
-  }
 }
 
 // Mistakes.
@@ -182,6 +157,4 @@ proof fn refusal_is_a_mistake(trace: Trace, earlier: [Line], line: Line, ratios:
     } else {
       Chord.parse(line, ratios) returns chord and trace.can_sing(chord, ratios)
     }
-
-  prove trace.key?.note == keynote_after(earlier)
 }
