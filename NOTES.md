@@ -23,8 +23,9 @@ None.
 - A ratio that's more than a semitone from the piano's interval, such as `M3 = 4/5`, is a mistake.
   One that's nearer, even `M3 = 6/5`, is accepted. Its terms are whole numbers from 1 to 2^63 - 1,
   and needn't be in lowest terms.
-- Unisons and octaves are always pure, and needn't be listed. An interval's number goes up to 15, and
-  `M9 = 9/4` means the same as `M2 = 9/8`. An interval may be listed twice only if both lines agree.
+- Unisons and octaves are always pure, and needn't be listed. An interval's number goes up to 15,
+  and `M9 = 9/4` means the same as `M2 = 9/8`. An interval may be listed twice only if both lines
+  agree.
 - An interval that's missing from the table is never worked out from its inversion or its other
   spelling.
 - The root is one of the chord's notes, so it can be held into the next chord.
@@ -39,7 +40,8 @@ None.
   above 2^63 - 1, and a gap that would round to 0.00 is shown as "less than 0.01 cents".
 - Two held notes that disagree are flagged in every chord where both are held and still disagree.
 - A line with no colon whose first word is `key`, in capitals or not, is taken for a key line. Its
-  words have to be in lower case, so `Key C` and `key C Major` are mistakes that show the right form.
+  words have to be in lower case, so `Key C` and `key C Major` are mistakes that show the right
+  form.
 - A chord whose whole label is `key`, in capitals or not, is a mistake, even in a piece with no key.
   Every other line with a colon is a chord, so `key change: G B D` is sung and `bar 9: key G` isn't
   a key line.
@@ -51,5 +53,6 @@ None.
 - Every move of the key is listed, however slight, and "lowers" or "raises" is its exact direction.
   Its size is written like a conflict's gap. The total is their exact sum, rounded once. A change of
   key isn't a move, but a note that's held across one can move the new key.
+- A count of chords has commas, as in `250,000 chords`, and a line's number doesn't.
 - Files are UTF-8, though a comment needn't be. Their lines end with LF or CR LF, and any other line
   break within a line, such as a lone CR or U+2028, is a mistake.

@@ -1,7 +1,7 @@
 # pitch-drift
 
 Predicts how far a purely tuned choir drifts from piano tuning through a chord sequence, and flags
-the chords whose held notes can't agree.
+the chords whose held notes can't agree. Given the key, it names the held notes that move it.
 
     stet release -o out/pitch-drift
     out/pitch-drift examples/just.ratios examples/sinking.chords
@@ -49,12 +49,54 @@ the other notes in any order. Notes are written as in `C`, `F#`, `Bb` or `G##`, 
 Keep each chord on its own line. Everything before a line's last colon is its label, and isn't sung.
 
 ## How chords are tuned
+In a piece with no key line:
 - The first root is taken from the piano.
 - A held note keeps its pitch and fixes the new root. The notes that aren't held are pure above it.
 - If nothing is held, the root moves by the piano's interval, so the drift stays as it was.
 - In a conflict, the first held note on the line tunes the chord. The others keep their pitches,
   out of tune, until they're sung afresh.
 
+## Keys
+With no key, `C E G`, `A ~C ~E`, `C E G` ends 15.64 cents flat, though a real choir would find its
+keynote again. To follow the key, put a **key line** before the first chord, and another wherever
+the key changes. It's the word `key`, one note with no `~`, and `major` or `minor` if you like,
+which changes nothing. It has no label and no colon, so `key: G` is a mistake. It gets no row, and
+notes can be held across it.
+
+    key F# minor
+
+- The first keynote is taken from the piano, in place of the first root.
+- A chord with nothing held is tuned from "the key". Its root is pure above the keynote.
+- A chord with held notes is tuned as above. The keynote then moves to wherever makes that root pure
+  above it. In a conflict, that's the root that the first held note demands, which the row shows.
+- A later key line tunes the new keynote pure above the old one, as it then stands. If both are one
+  piano key, such as D# and Eb, the pitch stays. A change of key isn't a move.
+
+So your table also needs the interval, as spelled, from the keynote up to each root, held or not,
+and up to each new keynote on another piano key. With examples/in_key.chords, the report is:
+
+```
+line  label  root   drift  slip  key  key drift  tuned from
+   3  bar 1  C       0.00        C         0.00  the key
+   4         A     -15.64        C         0.00  held C
+   5  bar 2  C       0.00  0.00  C         0.00  the key
+   6         F      -1.96        C         0.00  held C
+   7  bar 3  D     -17.60        C       -21.51  held F
+   8         G     -19.55        C       -21.51  held D
+  10  bar 4  G     -19.55  0.00  G       -19.55  the key
+
+The last root, G, is 19.55 cents flat of piano tuning.
+The key, G, is 19.55 cents flat of piano tuning.
+
+Held notes move the key in 1 chord, by -21.51 cents in all:
+line 7: held F lowers the key by 21.51 cents (81/80).
+```
+
+**Key drift** is how far the keynote is from the piano once that chord is tuned. Each chord that
+moves it, however slightly, is listed with the held note that tuned it. Any conflicts come after
+that list.
+
+## Exit codes
 The exit code is 0 for a report, with or without conflicts, 1 for a mistake in a file, 2 for a wrong
 command line or a file that can't be read, and 3 if the report couldn't be written.
 
@@ -70,35 +112,44 @@ A pitch is kept exactly, as powers of the factors of your ratios, and is rounded
 - **A chord is what you wrote after its label.** Its root is the first note, and none is lost or
   added. A note is held exactly when it has a `~`, and its interval is the table's from the root. A
   piece that has chords is only refused at a line that has a mistake.
-- **Each chord is tuned from the one just before it,** and the first from the piano. A held note
-  keeps exactly the same pitch, and every other note is exactly its interval above the root. The
-  note with the first `~` fixes the root, and with nothing held the drift doesn't change.
+- **Each chord is tuned from the one just before it.** A held note keeps exactly the same pitch, and
+  every other note is exactly its interval above the root. The note with the first `~` fixes the
+  root. With no key, the first root is the piano's, and with nothing held the drift doesn't change.
+- **In a key, each root is exactly your table's interval above the keynote on its row.**
+- **Only the listed held notes move the key.** Each row's keynote is the one on the latest key line.
+  Its pitch is exactly the piano's first keynote, changed by your key lines and the moves so far. A
+  move is listed exactly when a chord's root isn't pure above the keynote as it stood, however
+  slightly, with that chord's line, its first held note and the exact distance. The total is the
+  exact sum of the moves.
 - **Equal pitches have equal powers,** and different pitches never do. The factors share no divisor
   and make every ratio, so the powers stand for exact fractions, and no rounding builds up in them.
 - **A chord's row is flagged exactly when two of its held notes disagree** as such fractions,
   however slightly. That's exactly when one of its notes is out of tune. Every such pair is found,
   with its exact gap, and no other pair is.
-- **Each chord has one row,** with its own line, label, root and drift. A slip is worked out from
-  the latest chord on the same key.
+- **Each chord has one row,** with its own line, label, root and drift, and any key and key drift.
+  A slip is worked out from the latest chord on the same piano key.
 
-The proofs start once a line's comment and label are cut off, and its notes, intervals and numbers
-are read. They stop before a pitch is rounded to cents, and before the rows are laid out. They don't
-cover a run that overflows or runs out of memory. src/distance.stet says what they mean by a pitch.
+The proofs start once a line's comment and label are cut off, it's known for a chord or a key line,
+and its notes, intervals and numbers are read. They stop before a pitch is rounded to cents, and
+before the rows and the moves are laid out. They don't cover a run that overflows or runs out of
+memory. src/distance.stet says what they mean by a pitch.
 
 **Only tested:**
 - Cutting off comments and labels, refusing other line breaks, and reading names and numbers. Every
   note's name and key is tried, with every interval between two notes.
+- Telling a key line from a chord, reading its words, and spotting the label `key`.
 - That the earliest mistake is the one reported, the line that's given for one in the table, and
   the words of each message.
 - Turning powers into cents, and a gap into a ratio. Each figure is worked out afresh, to the
   nearest hundredth of a cent, and is tested after as many as thirty billion steps.
-- The rest of the printed report: its layout, the slip and "tuned from" columns, the last root, and
-  the lines that describe conflicts.
+- Whether a move "lowers" or "raises" the key. That's tested on distances as small as 2^-500.
+- The rest of the printed report: its layout, the slip and "tuned from" columns, the last root and
+  key, and the lines that describe moves and conflicts.
 - The command line, passing the files to the proved code, and the exit codes.
 
 Whole reports are compared with a separate model that multiplies exact fractions (src/model.tests).
-It draws doubled notes, double sharps and flats, labels, comments, terms of up to 63 bits, and
-mistakes in both files. A piece of a million chords sinks 125,000 commas and comes back to exactly
-0, in about two seconds.
+It draws doubled notes, double sharps and flats, labels, comments, key lines, terms of up to 63
+bits, and mistakes in both files. A piece of a million chords sinks 125,000 commas and comes back to
+exactly 0, in about two seconds, with a key or without.
 
 **Checked as it runs:** that no power or count of cents overflows.

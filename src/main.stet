@@ -10,6 +10,10 @@ import ./source { Mistake }
 // RATIOS has a line for each interval above a root, such as `M3 = 5/4`. PIECE has a line for each
 // chord, such as `bar 2: A ~C ~E`, where the label is optional, the root comes first, and ~ marks a
 // note that's held from the chord before. In both, // starts a comment.
+//
+// To follow the key, put a line such as `key C` or `key F# minor` before the first chord, and
+// another wherever the key changes. A chord with nothing held is then tuned from the keynote, and
+// the report lists each held note that moves the key.
 data Options {
   ratios: cli.File,       // the table of interval ratios
   piece: cli.FileOrDash,  // the chord sequence, or - for standard input

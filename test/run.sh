@@ -9,6 +9,9 @@ grep -qxF 'The last root, C, is 21.51 cents flat of piano tuning.' out
 "$PROGRAM" "$examples/just.ratios" - < "$examples/sinking.chords" > piped
 diff out piped
 
+"$PROGRAM" "$examples/just.ratios" "$examples/in_key.chords" > out
+grep -qxF 'line 7: held F lowers the key by 21.51 cents (81/80).' out
+
 code=0
 "$PROGRAM" "$examples/just.ratios" "$examples/sinking.chords" > /dev/full 2> err || code=$?
 [ "$code" = 3 ]
