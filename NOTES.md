@@ -1,7 +1,11 @@
 # Notes
 
 ## Open questions
-None.
+- **What should a note that's held across a piano line do?** The ticket takes the next root from the
+  piano, but rules 1 and 2 say that a held note keeps its pitch and fixes that root. Where the two
+  differ, the rules win for now: the row says "held G" and not "the piano", and the choir stays as
+  flat as it was. In a key, the keynote still goes back, so that note moves it again, and the move
+  is listed and counted in the total. Would you rather have such a `~` refused as a mistake?
 
 ## Rules that must always hold
 1. A note that I hold keeps exactly the same pitch in the next chord.
@@ -13,9 +17,12 @@ None.
    told which notes they are and the gap between them.
 5. A chord whose held notes agree is never flagged.
 6. A mistake in my files is reported with its line. It's never guessed at or skipped.
-7. Only the listed held notes move the key. Each keynote is exactly the first, changed by my key
-   lines and the moves listed so far, however long the piece.
+7. Only the listed held notes move the key. Each keynote is exactly the one that the piano last
+   gave, at the first key line or a later piano line, changed by my key lines and the moves listed
+   since, however long the piece.
 8. In a key, every chord's root is exactly my table's interval above the keynote shown on its row.
+9. The pitch that the piano gives is exactly the piano's, however far the choir had drifted.
+10. Piano lines are optional: nothing about them changes the report of a piece that has none.
 
 ## Other rules
 - The first mistake stops the run, and no report is printed. That's the one on the earliest line,
@@ -53,6 +60,13 @@ None.
 - Every move of the key is listed, however slight, and "lowers" or "raises" is its exact direction.
   Its size is written like a conflict's gap. The total is their exact sum, rounded once. A change of
   key isn't a move, but a note that's held across one can move the new key.
+- A line with no colon whose first word is `piano`, in capitals or not, is taken for a piano line,
+  so `Piano` and `piano C` are mistakes that show the right form. A line with a colon is a chord, so
+  `piano: C E G` is sung and `bar 9: piano` isn't a piano line.
+- A piano line may come before the first key line, but doesn't let that come after a chord. Two in a
+  row are as good as one, and one after the last chord changes nothing in the report.
+- A piano line gives the pitch to the next chord alone. If that chord's first held note demands just
+  the root that the piano gives, it's tuned from "the piano". Slips start afresh either way.
 - A count of chords has commas, as in `250,000 chords`, and a line's number doesn't.
 - Files are UTF-8, though a comment needn't be. Their lines end with LF or CR LF, and any other line
   break within a line, such as a lone CR or U+2028, is a mistake.
