@@ -9,13 +9,8 @@ import ./source { Line }
 // `pitch` is how far the keynote is from the piano.
 pub data Key { note: Note, pitch: Offset }
 
-// Whether the line is meant as a key line, even if it's miswritten. One with a colon is a chord.
-pub fn is_key_line(line: Line) -> Bool {
-  // Most lines are chords, and needn't be split into words here.
-  line.text.first_bytes(3).equals_no_case_ascii("key")
-    and not line.text.has(':')
-    and unicode.words(line.text).first()?.size == 3
-}
+// Whether the line is meant as a key line, even if it's miswritten.
+pub fn is_key_line(line: Line) -> Bool { line.is_meant_as("key") }
 
 // Returns none if the key line is miswritten.
 pub fn keynote_on(line: Line) -> Note? {

@@ -333,6 +333,198 @@ test "a key's mistakes are reported at their lines" with scenarios {
   })
 }
 
+test "a piano line gives each verse its pitch, and slips start afresh" with scenarios {
+  with_tool(() => {
+    piece = """
+      verse 1: C E G
+      A ~C ~E
+      D F ~A
+      G B ~D
+      C E ~G
+      piano
+      verse 2: C E G
+      A ~C ~E
+      D F ~A
+      G B ~D
+      C E ~G
+      """
+
+    expect run_command("just -", input: piece) == printed("""
+      line  label    root   drift    slip  tuned from
+         1  verse 1  C       0.00          the piano
+         2           A     -15.64          held C
+         3           D     -17.60          held A
+         4           G     -19.55          held D
+         5           C     -21.51  -21.51  held G
+         7  verse 2  C       0.00          the piano
+         8           A     -15.64          held C
+         9           D     -17.60          held A
+        10           G     -19.55          held D
+        11           C     -21.51  -21.51  held G
+
+      The last root, C, is 21.51 cents flat of piano tuning.
+      """)
+  })
+}
+
+test "in a key, the keynote goes back to the piano, and that isn't a move" with scenarios {
+  with_tool(() => {
+    piece = """
+      key C
+      verse 1: C E G
+      A ~C ~E
+      D F ~A
+      G B ~D
+      C E ~G
+      piano // before verse 2
+      verse 2: G B D
+      C E ~G
+      F A ~C
+      D ~F ~A
+      G B ~D
+      C E G
+      """
+
+    expect run_command("just -", input: piece) == printed("""
+      line  label    root   drift    slip  key  key drift  tuned from
+         2  verse 1  C       0.00          C         0.00  the key
+         3           A     -15.64          C         0.00  held C
+         4           D     -17.60          C       -21.51  held A
+         5           G     -19.55          C       -21.51  held D
+         6           C     -21.51  -21.51  C       -21.51  held G
+         8  verse 2  G      +1.96          C         0.00  the piano
+         9           C       0.00          C         0.00  held G
+        10           F      -1.96          C         0.00  held C
+        11           D     -17.60          C       -21.51  held F
+        12           G     -19.55  -21.51  C       -21.51  held D
+        13           C     -21.51  -21.51  C       -21.51  the key
+
+      The last root, C, is 21.51 cents flat of piano tuning.
+      The key, C, is 21.51 cents flat of piano tuning.
+
+      Held notes move the key in 2 chords, by -43.01 cents in all:
+      line 4: held A lowers the key by 21.51 cents (81/80).
+      line 11: held F lowers the key by 21.51 cents (81/80).
+      """)
+  })
+}
+
+test "piano lines and key lines apply in turn" with scenarios {
+  with_tool(() => {
+    piece = """
+      key C
+      C E G
+      F A ~C
+      D ~F ~A
+      key G
+      piano
+      G B D
+      E ~G ~B
+      piano
+      key D
+      D F# A
+      G B ~D
+      """
+
+    expect run_command("just -", input: piece) == printed("""
+      line  label  root   drift  slip  key  key drift  tuned from
+         2         C       0.00        C         0.00  the key
+         3         F      -1.96        C         0.00  held C
+         4         D     -17.60        C       -21.51  held F
+         7         G       0.00        G         0.00  the piano
+         8         E     -15.64        G         0.00  held G
+        11         D      +1.96        D        +1.96  the piano
+        12         G       0.00        D        +1.96  held D
+
+      The last root, G, is exactly at piano tuning.
+      The key, D, is 1.96 cents sharp of piano tuning.
+
+      Held notes move the key in 1 chord, by -21.51 cents in all:
+      line 4: held F lowers the key by 21.51 cents (81/80).
+      """)
+  })
+}
+
+test "a piano line may come first, twice or last" with scenarios {
+  with_tool(() => {
+    piece = """
+      piano
+      key C
+      F A C
+      D ~F ~A
+      piano
+      piano
+      A C E
+      D F ~A
+      piano
+      """
+
+    expect run_command("just -", input: piece) == printed("""
+      line  label  root   drift  slip  key  key drift  tuned from
+         3         F      -1.96        C         0.00  the piano
+         4         D     -17.60        C       -21.51  held F
+         7         A     -15.64        C         0.00  the piano
+         8         D     -17.60        C       -21.51  held A
+
+      The last root, D, is 17.60 cents flat of piano tuning.
+      The key, C, is 21.51 cents flat of piano tuning.
+
+      Held notes move the key in 2 chords, by -43.01 cents in all:
+      line 4: held F lowers the key by 21.51 cents (81/80).
+      line 8: held A lowers the key by 21.51 cents (81/80).
+      """)
+  })
+}
+
+test "a chord labeled piano is only sung softly" with scenarios {
+  with_tool(() => {
+    piece = """
+      C E G
+      A ~C ~E
+      piano: F A C
+      piano
+      E G B
+      C ~E ~G
+      F A C
+      piano
+      """
+
+    expect run_command("just -", input: piece) == printed("""
+      line  label  root   drift  slip  tuned from
+         1         C       0.00        the piano
+         2         A     -15.64        held C
+         3  piano  F     -15.64        nothing held
+         5         E       0.00        the piano
+         6         C     +13.69        held E
+         7         F     +13.69        nothing held
+
+      The last root, F, is 13.69 cents sharp of piano tuning.
+      """)
+  })
+}
+
+test "a miswritten piano line is a mistake that shows the right form" with scenarios {
+  with_tool(() => {
+    line = each("piano C", "Piano", "PIANO // verse 2: all", "piano\u{a0}piano", "piAno key G")
+    expect run_command("just -", input: "C E G\nA ~C ~E\n{line}\nC E G\n")
+      == refused(1, "standard input:3: expected piano alone on its line, in lower case")
+  })
+}
+
+test "a piano line isn't a chord, and excuses no other mistake" with scenarios {
+  with_tool(() => {
+    (piece, message) = each(
+      ("piano\n// no chords yet\n", " there are no chords"),
+      ("piano\n~C E G", "2: C can't be held into the first chord"),
+      ("C E G\npiano\nD ~F A", "3: F is held, but the chord before doesn't have it"),
+      ("C E G\npiano\nkey G\nG B D", "3: the first key line has to come before the first chord"),
+      ("key C\nC\npiano\nD#", "4: the table has no ratio for A2, from the key C up to D#"),
+    )
+
+    expect run_command("just -", input: piece) == refused(1, "standard input:{message}")
+  })
+}
+
 test "a pasted table and piece may have no-break spaces and tabs" with scenarios {
   with_tool(() => {
     scenarios.write_file("pasted", "M3\u{a0}=\u{a0}5/4")

@@ -13,6 +13,7 @@ import ./key {
 }
 import ./notation { Interval, Note, PianoKey }
 import ./offset { Offset, same_exactly_when_equal }
+import ./piano { is_miswritten_piano_line, is_piano_line }
 import ./ratios { RatioTable }
 import ./source { Line, Mistake, Source }
 import ./tuning { NotSounding, Tuning, next_keeps_factors }
@@ -37,9 +38,10 @@ data Move { line: Int, note: Note, shift: Offset }
 type Trace {
   tuning: Tuning,
   key: Key? = none,       // as it now stands
-  last_key: Key? = none,  // as the last chord left it, before any later key lines
+  last_key: Key? = none,  // as the last chord left it, before any later key or piano lines
   last_root: Note? = none,
-  latest_drifts: Map<PianoKey, Offset> = Map(),  // of each root so far
+  is_after_piano: Bool = false,  // whether a piano line has come since the last chord
+  latest_drifts: Map<PianoKey, Offset> = Map(),  // of each root since the latest piano line
   rows: List<List<Text>>,
   moves: List<Move> = [],
   flagged_chords: Int = 0,
@@ -208,6 +210,11 @@ fn Trace.of(source: Source, ratios: RatioTable) -> Trace {
       continue
     }
 
+    if is_piano_line(line) {
+      trace.hear_piano(line)
+      continue
+    }
+
     chord = Chord.parse(line, ratios)
     trace.sing(line, chord, ratios) catch NotSounding { note } {
       fail line.mistake(
@@ -280,15 +287,29 @@ fn Trace.change_key(edit self, line: Line, ratios: RatioTable) {
   @key = key
 }
 
+// The last chord's notes stay as they were sung, since they may be held or may end the piece.
+fn Trace.hear_piano(edit self, line: Line) {
+  if is_miswritten_piano_line(line) {
+    fail line.mistake("expected piano alone on its line, in lower case")
+  }
+
+  if edit @key is some(key) { key.pitch = Offset.zero() }
+  @latest_drifts.clear()
+  @is_after_piano = true
+}
+
 fn Trace.sing(edit self, line: Line, chord: Chord, ratios: RatioTable) {
   proved require @is_over(ratios.factors), chord.is_over(ratios.factors)
   claim succeeds == (old self).can_sing(chord, ratios)
   claim if succeeds { @has_sung(old self, line, chord, ratios) }
   claim if fails Mistake(mistake) { mistake.line == line.number }
 
-  // With nothing held, the root is pure above the keynote. With no key, the drift stays as it was.
+  // With nothing held, the root is pure above the keynote. With no key, it's the piano's after a
+  // piano line, and otherwise the drift stays as it was.
   free_root = if @key is some(key) {
     key.pure_pitch(line, chord.root, ratios)
+  } else if @is_after_piano {
+    Offset.zero()
   } else {
     copy @tuning.root
   }
@@ -309,6 +330,7 @@ fn Trace.sing(edit self, line: Line, chord: Chord, ratios: RatioTable) {
 
   source = match chord.first_held() {
     some(part) => "held {part.note}"
+    none if @is_after_piano => "the piano"
     none if @key is not none => "the key"
     none => if @last_root is none { "the piano" } else { "nothing held" }
   }
@@ -352,6 +374,7 @@ fn Trace.sing(edit self, line: Line, chord: Chord, ratios: RatioTable) {
   @rows.push(row)
   @last_key = @key
   @last_root = chord.root
+  @is_after_piano = false
   @latest_drifts[chord.root.key()] = tuning.root
   @tuning = tuning
 }
