@@ -503,6 +503,75 @@ test "a chord labeled piano is only sung softly" with scenarios {
   })
 }
 
+test "a note that's held across a piano line keeps its pitch, and fixes the root" with scenarios {
+  with_tool(() => {
+    piece = """
+      C E G
+      piano
+      ~C E G // It agrees with the piano.
+      A ~C ~E
+      piano
+      ~A C E // It doesn't.
+      F A C
+      """
+
+    expect run_command("just -", input: piece) == printed("""
+      line  label  root   drift  slip  tuned from
+         1         C       0.00        the piano
+         3         C       0.00        the piano
+         4         A     -15.64        held C
+         6         A     -15.64        held A
+         7         F     -15.64        nothing held
+
+      The last root, F, is 15.64 cents flat of piano tuning.
+      """)
+  })
+}
+
+test "a note that's held across a piano line can move the key again" with scenarios {
+  with_tool(() => {
+    piece = """
+      key C
+      C E G
+      piano
+      A ~C ~E
+      D F ~A
+      piano
+      G B ~D
+      """
+
+    expect run_command("just -", input: piece) == printed("""
+      line  label  root   drift  slip  key  key drift  tuned from
+         2         C       0.00        C         0.00  the key
+         4         A     -15.64        C         0.00  the piano
+         5         D     -17.60        C       -21.51  held A
+         7         G     -19.55        C       -21.51  held D
+
+      The last root, G, is 19.55 cents flat of piano tuning.
+      The key, C, is 21.51 cents flat of piano tuning.
+
+      Held notes move the key in 2 chords, by -43.01 cents in all:
+      line 5: held A lowers the key by 21.51 cents (81/80).
+      line 7: held D lowers the key by 21.51 cents (81/80).
+      """)
+  })
+}
+
+test "notes that are held across a piano line can still conflict" with scenarios {
+  with_tool(() => {
+    expect run_command("just -", input: "C E G A D\npiano\n~D F ~A") == printed("""
+      line  label  root  drift  slip  tuned from
+         1         C      0.00        the piano
+         3         D     +3.91        held D      CONFLICT
+
+      The last root, D, is 3.91 cents sharp of piano tuning.
+
+      Held notes conflict in 1 chord:
+      line 3: held D and A disagree by 21.51 cents (81/80). D puts the root at +3.91, A at -17.60.
+      """)
+  })
+}
+
 test "a miswritten piano line is a mistake that shows the right form" with scenarios {
   with_tool(() => {
     line = each("piano C", "Piano", "PIANO // verse 2: all", "piano\u{a0}piano", "piAno key G")

@@ -328,9 +328,10 @@ fn Trace.sing(edit self, line: Line, chord: Chord, ratios: RatioTable) {
     @moves.push(found)
   }
 
+  // A note that's held across a piano line keeps its pitch, so it may overrule the piano.
   source = match chord.first_held() {
+    _ if @is_after_piano and tuning.root.is_same(free_root) => "the piano"
     some(part) => "held {part.note}"
-    none if @is_after_piano => "the piano"
     none if @key is not none => "the key"
     none => if @last_root is none { "the piano" } else { "nothing held" }
   }
