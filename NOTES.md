@@ -67,6 +67,8 @@
   row are as good as one, and one after the last chord changes nothing in the report.
 - A piano line gives the pitch to the next chord alone. If that chord's first held note demands just
   the root that the piano gives, it's tuned from "the piano". Slips start afresh either way.
+- After a note is held across a piano line, a move may be no ratio of whole numbers, and is then
+  given in cents alone.
 - A count of chords has commas, as in `250,000 chords`, and a line's number doesn't.
 - Files are UTF-8, though a comment needn't be. Their lines end with LF or CR LF, and any other line
   break within a line, such as a lone CR or U+2028, is a mistake.

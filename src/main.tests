@@ -557,6 +557,22 @@ test "a note that's held across a piano line can move the key again" with scenar
   })
 }
 
+test "a move from the piano's pitch needn't be a ratio of whole numbers" with scenarios {
+  with_tool(() => {
+    expect run_command("just -", input: "key C\nC E G\nkey G\npiano\n~G B D") == printed("""
+      line  label  root  drift  slip  key  key drift  tuned from
+         2         C      0.00        C         0.00  the key
+         5         G     +1.96        G        +1.96  held G
+
+      The last root, G, is 1.96 cents sharp of piano tuning.
+      The key, G, is 1.96 cents sharp of piano tuning.
+
+      Held notes move the key in 1 chord, by +1.96 cents in all:
+      line 5: held G raises the key by 1.96 cents.
+      """)
+  })
+}
+
 test "notes that are held across a piano line can still conflict" with scenarios {
   with_tool(() => {
     expect run_command("just -", input: "C E G A D\npiano\n~D F ~A") == printed("""

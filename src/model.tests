@@ -44,6 +44,12 @@ fn Sound.in_first_octave(self) -> Sound { @times(sound(2, 1, 12), -@semitones.fl
 
 fn Sound.over(self, other: Sound) -> Sound { @times(other, -1).in_first_octave() }
 
+// Whether a sound in the first octave is above the piano's. Twelve semitones make 2/1.
+fn Sound.is_sharp(self) -> Bool {
+  if @semitones == 0 { return @top.compare(@bottom) > 0 }
+  @top.pow(12).compare(@bottom.pow(12).shl(@semitones)) > 0
+}
+
 fn Sound.cents(self) -> F64 {
   ratio = @top.to_integer().divide_to_float(@bottom.to_integer()) else panic("it's near 1")
   1200.0 * ratio.log2() - 100.0 * F64(@semitones)
@@ -188,8 +194,12 @@ table Mode | written: Str {
   minor    | "\tminor"
 }
 
+// One piano line or two. Each has a place among the key lines above its chord.
+data ModelPianos { first: u8, second: u8?, comment: Comment }
+
 data ModelChord {
   keys_above: [ModelKey?; 2],
+  pianos_above: ModelPianos?,
   root: Voice,
   others: List<Voice>,
   label: Label,
@@ -204,26 +214,54 @@ pub type ModelPiece = List<ModelChord> where 1 <= it.size <= 12
 
 pub data Word { note: Int, holds: Bool }
 
-pub data WrittenKey { line: Int, note: Int, text: Text }
+// A key line with its note, or a piano line.
+pub type Cue = key(Int) | piano
 
-// A chord on its line, with a word for each note as it's written, and the key lines just above it.
-pub data Written { line: Int, words: List<Word>, keys: List<WrittenKey>, style: ModelChord }
+pub data WrittenCue { line: Int, cue: Cue, text: Text }
+
+// A chord on its line, with a word for each note as it's written, and the cues just above it.
+pub data Written { line: Int, words: List<Word>, cues: List<WrittenCue>, style: ModelChord }
+
+// Which kinds of cue a piece may have.
+pub table Cues | has_keys: Bool | has_pianos: Bool {
+  neither      | false          | false
+  keys         | true           | false
+  pianos       | false          | true
+  both         | true           | true
+}
 
 // Settles each pick, so that the piece has no mistakes.
-pub fn write_out(piece: ModelPiece, is_in_key: Bool) -> List<Written> {
+pub fn write_out(piece: ModelPiece, kinds: Cues) -> List<Written> {
   var chords = List<Written>(), before = List<Word>(), line = 0, keynote = 15
   for style in piece {
-    var drawn = if is_in_key { style.keys_above.filter_map(key => key) } else { List<ModelKey>() }
-    if is_in_key and chords.is_empty() and drawn.is_empty() {
+    var drawn = if kinds.has_keys {
+      style.keys_above.filter_map(key => key)
+    } else {
+      List<ModelKey>()
+    }
+
+    if kinds.has_keys and chords.is_empty() and drawn.is_empty() {
       drawn.push(ModelKey { note: 15, respells: false, mode: :missing, comment: :missing })
     }
 
-    var keys = List<WrittenKey>()
+    var unnumbered = List<(Cue, Text)>()
     for key in drawn {
       keynote = if key.respells { spelling_of(keynote % 12, key.note) } else { key.note }
-      line += 1
       text = "key{style.gap.written}{note_name(keynote)}{key.mode.written}{key.comment.written}"
-      keys.push(WrittenKey { line, note: keynote, text })
+      unnumbered.push((:key(keynote), text))
+    }
+
+    if kinds.has_pianos and style.pianos_above is some(pianos) {
+      for place in [some(pianos.first), pianos.second].filter_map(pick => pick) {
+        text = "piano{style.gap.written}{pianos.comment.written}"
+        unnumbered.insert(Int(place) % (unnumbered.size + 1), (:piano, text))
+      }
+    }
+
+    var cues = List<WrittenCue>()
+    for (cue, text) in unnumbered {
+      line += 1
+      cues.push(WrittenCue { line, cue, text })
     }
 
     var words = List<Word>()
@@ -234,7 +272,7 @@ pub fn write_out(piece: ModelPiece, is_in_key: Bool) -> List<Written> {
     }
 
     line += if style.line_above is none { 1 } else { 2 }
-    chords.push(Written { line, words, keys, style })
+    chords.push(Written { line, words, cues, style })
     before = words
   }
 
@@ -272,8 +310,8 @@ pub fn Written.notes(self) -> Text {
 pub fn Written.lines(self, notes: [u8]) -> List<u8> {
   end = if @style.ends_with_cr { "\r\n" } else { "\n" }
   above = if @style.line_above is some(comment) { comment.written + end } else { "" }
-  keys = @keys.map(key => key.text + end).join("")
-  concat([keys, above, @style.label.written, notes, @style.comment.written, end])
+  cues = @cues.map(cue => cue.text + end).join("")
+  concat([cues, above, @style.label.written, notes, @style.comment.written, end])
 }
 
 // The report.
@@ -286,15 +324,29 @@ pub fn report(table: Map<Int, ModelRatio>, chords: [Written]) -> Text {
   var conflicts = "", flagged = 0
   var root = sound(1, 1, 0), sounding = Map<Int, Sound>(), roots = Map<Int, Sound>()
   for index, chord in chords {
-    for new in chord.keys {
-      if keynote is some(note) and (new.note - note) % 12 != 0 {
-        key = key.times(table[new.note - note].sound()).in_first_octave()
-      }
+    for written in chord.cues {
+      match written.cue {
+        :key(new) => {
+          if keynote is some(note) and (new - note) % 12 != 0 {
+            key = key.times(table[new - note].sound()).in_first_octave()
+          }
 
-      keynote = new.note
+          keynote = new
+        }
+        :piano => {
+          key = sound(1, 1, 0)
+          roots.clear()
+        }
+      }
     }
 
     root_note = chord.words[0].note
+    given: Sound? = match keynote {
+      _ if chord.cues.all(written => written.cue is not :piano) => none
+      some(note) => key.times(table[root_note - note].sound()).in_first_octave()
+      none => sound(1, 1, 0)
+    }
+
     var held = List<Int>()
     for word in chord.words {
       if word.holds { held.push_unique(word.note) }
@@ -311,17 +363,21 @@ pub fn report(table: Map<Int, ModelRatio>, chords: [Written]) -> Text {
         moved = root.over(table[root_note - note].sound())
         if moved != key {
           step = moved.over(key)
-          verb = if step.top.compare(step.bottom) > 0 { "raises" } else { "lowers" }
+          verb = if step.is_sharp() { "raises" } else { "lowers" }
           moves.push("line {chord.line}: held {name} {verb} the key by {gap_text(moved, key)}.\n")
           total = total.times(step)
         }
 
         key = moved
       }
+    } else if given is some(pitch) {
+      root = pitch
     } else if keynote is some(note) {
       root = key.times(table[root_note - note].sound()).in_first_octave()
       source = "the key"
     }
+
+    if given == root { source = "the piano" }
 
     for at, (second_name, second) in demands {
       for (first_name, first) in demands[..at] {
@@ -375,9 +431,10 @@ pub fn report(table: Map<Int, ModelRatio>, chords: [Written]) -> Text {
 
 fn gap_text(first: Sound, second: Sound) -> Text {
   up = first.over(second)
-  gap = if up.top.compare(up.bottom) > 0 { up } else { second.over(first) }
+  gap = if up.is_sharp() { up } else { second.over(first) }
   size = if gap.drift() == "0.00" { "less than 0.01" } else { gap.cents().to_fixed(2) }
-  if gap.top.bit_length() < 64 { "{size} cents ({gap.top}/{gap.bottom})" } else { "{size} cents" }
+  has_ratio = gap.semitones == 0 and gap.top.bit_length() < 64
+  if has_ratio { "{size} cents ({gap.top}/{gap.bottom})" } else { "{size} cents" }
 }
 
 fn ending(root: Sound) -> Text {
@@ -446,6 +503,8 @@ pub type ChordTypo =
   | key_label
   | held_keynote
   | late_key
+  | piano_with_notes
+  | capital_piano
 
 // Returns the notes for the line of `chords[at]`, or none if that chord can't have this mistake.
 pub fn spoil_chord(chords: [Written], at: Size, typo: ChordTypo) -> (List<u8>, Text)? {
@@ -477,15 +536,19 @@ pub fn spoil_chord(chords: [Written], at: Size, typo: ChordTypo) -> (List<u8>, T
 
       (concat(["{notes} ~{note_name(silent.note)}"]), "{note_name(silent.note)} {why}")
     }
-    :key_label | :held_keynote | :late_key if chords[at].style.label is not :missing => none
+    :key_label | :held_keynote | :late_key | :piano_with_notes | :capital_piano
+      if chords[at].style.label is not :missing => none
     :key_label => (concat(["Key: {notes}"]), "a key line has no colon, as in key G or key F# minor")
     :held_keynote => (
       concat(["key ~{note_name(last)}"]),
       "expected key and one note with no ~, such as key G or key F# minor",
     )
-    :late_key if at == 0 or not chords[0].keys.is_empty() => none
+    :late_key if at == 0 or chords[0].cues.any(written => written.cue is :key(_)) => none
     :late_key =>
       (concat(["key {note_name(last)}"]), "the first key line has to come before the first chord")
+    :piano_with_notes =>
+      (concat(["piano {notes}"]), "expected piano alone on its line, in lower case")
+    :capital_piano => (concat(["Piano"]), "expected piano alone on its line, in lower case")
     :not_utf8 => (concat([notes, [0xe9]]), "this isn't UTF-8 text")
     :lone_cr =>
       (concat(["{notes}\r{notes}"]), "lines have to end with LF or CR LF, and not CR alone")
@@ -499,12 +562,13 @@ pub data Need { line: Int, base: Text, from: Int, fifths: Int }
 pub fn needs(chords: [Written]) -> List<Need> {
   var all = List<Need>(), keynote: Int? = none
   for chord in chords {
-    for key in chord.keys {
-      if keynote is some(from) and (key.note - from) % 12 != 0 {
-        all.push(Need { line: key.line, base: "key", from, fifths: key.note - from })
+    for written in chord.cues {
+      :key(note) = written.cue else continue
+      if keynote is some(from) and (note - from) % 12 != 0 {
+        all.push(Need { line: written.line, base: "key", from, fifths: note - from })
       }
 
-      keynote = key.note
+      keynote = note
     }
 
     (line, root) = (chord.line, chord.words[0].note)

@@ -1,5 +1,5 @@
 // Compares whole reports with the model's.
-import ./model { Bend, ChordTypo, ModelPiece, ModelRatio, TableTypo }
+import ./model { Bend, ChordTypo, Cues, ModelPiece, ModelRatio, TableTypo }
 
 // Each table gets many pieces, since few of them have the rarer kinds of gap and ending.
 type Pieces = [ModelPiece; 25]
@@ -16,8 +16,8 @@ fn check_reports(bends: [Bend], pieces: Pieces) {
   table = model.ratio_table(bends)
   ratios = RatioTable.parse(table_file(table))
   for piece in pieces {
-    for is_in_key in [false, true] {
-      chords = model.write_out(piece, is_in_key)
+    for cues in Cues.all {
+      chords = model.write_out(piece, cues)
       expect trace_piece(piece_file(chords), ratios) == model.report(table, chords)
     }
   }
@@ -65,7 +65,7 @@ test "the earliest mistake in a piece is reported" (
   piece: ModelPiece,
   typos: [(u8, ChordTypo); 2],
 ) {
-  (table, chords) = (model.ratio_table(bends), model.write_out(piece, is_in_key: each(false, true)))
+  (table, chords) = (model.ratio_table(bends), model.write_out(piece, each(Cues.all)))
   var file = List<u8>(), mistakes = List<Text>()
   for at, chord in chords {
     typo = typos.first_where(((place, _)) => Int(place) % chords.size == at)
@@ -86,7 +86,7 @@ test "a missing interval is never worked out from the others" (
   pick: u8,
 ) {
   var table = model.ratio_table(bends)
-  chords = model.write_out(piece, is_in_key: each(false, true))
+  chords = model.write_out(piece, each(Cues.all))
   needs = model.needs(chords)
   missing = needs[Int(pick) % needs.size].fifths
   expected = if missing == 0 {
@@ -103,7 +103,7 @@ test "every kind of space that doesn't break the line is as good as a plain one"
   bends: [Bend; 69],
   piece: ModelPiece,
 ) {
-  (table, chords) = (model.ratio_table(bends), model.write_out(piece, is_in_key: each(false, true)))
+  (table, chords) = (model.ratio_table(bends), model.write_out(piece, each(Cues.all)))
   ratios = table.map((_, ratio) => " {ratio.name} = {ratio.top} / {ratio.bottom} ").join("\n")
   notes = piece_file(chords).utf8_lossy()
   expected = model.report(table, chords)
