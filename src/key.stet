@@ -3,6 +3,7 @@ import unicode
 import ./factors { Factor }
 import ./notation { Interval, Note }
 import ./offset { Offset }
+import ./piano { is_piano_line }
 import ./ratios { RatioTable }
 import ./source { Line }
 
@@ -55,12 +56,13 @@ pub spec fn change_of_key(earlier: [Line], line: Line) -> Interval? {
   if from.key() == to.key() { none } else { Interval.between(from, to) }
 }
 
-// How far the key lines take the keynote from the piano, in powers of `factor`.
+// How far the key lines since the latest piano line take the keynote, in powers of `factor`.
 pub spec fn changed_by(lines: [Line], ratios: RatioTable, factor: Factor) -> Int {
   last = lines.last() else return 0
   earlier = lines[..lines.size - 1]
-  if is_key_line(last)
-      and change_of_key(earlier, last) is some(interval)
+  if not is_key_line(last) {
+    if is_piano_line(last) { 0 } else { changed_by(earlier, ratios, factor) }
+  } else if change_of_key(earlier, last) is some(interval)
       and ratios.offset_of(interval) is some(pure) {
     changed_by(earlier, ratios, factor) + pure.power(factor)
   } else {
@@ -68,11 +70,16 @@ pub spec fn changed_by(lines: [Line], ratios: RatioTable, factor: Factor) -> Int
   }
 }
 
+pub spec fn has_chord(lines: [Line]) -> Bool {
+  last = lines.last() else return false
+  not (is_key_line(last) or is_piano_line(last)) or has_chord(lines[..lines.size - 1])
+}
+
 // The key line is miswritten, is the first but follows a chord, or needs an interval that's
 // missing.
 pub spec fn is_wrong_key_line(earlier: [Line], line: Line, ratios: RatioTable) -> Bool {
   keynote_on(line) is none
-    or (keynote_after(earlier) is none and not earlier.is_empty())
+    or (keynote_after(earlier) is none and has_chord(earlier))
     or (change_of_key(earlier, line) is some(interval) and ratios.offset_of(interval) is none)
 }
 

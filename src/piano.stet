@@ -1,10 +1,15 @@
 // Piano lines, at which the piano gives the choir its pitch again.
+import ./key { is_key_line }
 import ./source { Line }
 
 // Whether the line is meant as a piano line, even if it's miswritten.
 pub fn is_piano_line(line: Line) -> Bool { line.is_meant_as("piano") }
 
-pub fn is_miswritten_piano_line(line: Line) -> Bool { line.text != "piano" }
+// Whether a piano line comes after the last chord among these lines.
+pub spec fn ends_after_piano(lines: [Line]) -> Bool {
+  last = lines.last() else return false
+  if is_key_line(last) { ends_after_piano(lines[..lines.size - 1]) } else { is_piano_line(last) }
+}
 
 test "a line with a colon or another first word isn't a piano line" {
   text =

@@ -9,11 +9,12 @@ import ./conflicts {
 }
 import ./factors { Factor }
 import ./key {
-  Key, change_of_key, keynote_on, changed_by, is_key_line, is_wrong_key_line, keynote_after,
+  Key, change_of_key, keynote_on, changed_by, has_chord, is_key_line, is_wrong_key_line,
+  keynote_after,
 }
 import ./notation { Interval, Note, PianoKey }
 import ./offset { Offset, same_exactly_when_equal }
-import ./piano { is_miswritten_piano_line, is_piano_line }
+import ./piano { ends_after_piano, is_piano_line }
 import ./ratios { RatioTable }
 import ./source { Line, Mistake, Source }
 import ./tuning { NotSounding, Tuning, next_keeps_factors }
@@ -24,6 +25,7 @@ pub data NoChords {}
 spec data Step {
   line: Int,
   chord: Chord,
+  is_after_piano: Bool,
   before: Tuning,
   free_root: Offset,
   after: Tuning,
@@ -65,9 +67,13 @@ type Trace {
     and every at, step in @steps { step.is_shown_by(@rows[at + 1]) }
   claim @flagged_chords == @steps.count(step => not step.conflicts.is_empty())
 
-  // Slips are measured from the latest chord on each key.
+  // Slips are measured from the latest chord on each key, but never across a piano line.
   claim every key: PianoKey {
-    identical(@latest_drifts.get(key), latest_drift(@steps, key))
+    if @is_after_piano {
+      not @latest_drifts.has(key)
+    } else {
+      identical(@latest_drifts.get(key), latest_drift(@steps, key))
+    }
   }
 
 spec fn ends_at(steps: [Step], tuning: Tuning) -> Bool {
@@ -81,6 +87,8 @@ spec fn latest_drift(steps: [Step], key: PianoKey) -> Offset? {
   last = try steps.last()
   if last.chord.root.key() == key {
     last.after.root
+  } else if last.is_after_piano {
+    none
   } else {
     latest_drift(steps[..steps.size - 1], key)
   }
@@ -90,6 +98,13 @@ spec fn moves_in(steps: [Step]) -> [Move] {
   last = steps.last() else return []
   earlier = moves_in(steps[..steps.size - 1])
   if last.move is some(move) { earlier + [move] } else { earlier }
+}
+
+// How far these steps' moves take the keynote, from the latest that's after a piano line.
+spec fn moved_since_piano(steps: [Step], factor: Factor) -> Int {
+  last = steps.last() else return 0
+  earlier = if last.is_after_piano { 0 } else { moved_since_piano(steps[..steps.size - 1], factor) }
+  earlier + (last.move?.shift.power(factor) else 0)
 }
 
 spec fn moved_by(moves: [Move], factor: Factor) -> Int {
@@ -103,7 +118,12 @@ spec fn Step.is_tuned(self) -> Bool {
     and identical(@after, after)
     and find_conflicts(@before, @chord) returns conflicts
     and identical(@conflicts, conflicts)
-    and (@key is not none or identical(@free_root, @before.root))
+    and (@key is not none
+      or if @is_after_piano {
+        every factor: Factor { @free_root.power(factor) == 0 }
+      } else {
+        identical(@free_root, @before.root)
+      })
     and if @move is some(move) { @is_moved_by(move) } else { true }
 }
 
@@ -155,14 +175,18 @@ spec fn Step.keeps_to_key(self, ratios: RatioTable) -> Bool {
       == @after.root.distance(ratios.factors).is_same(@free_root.distance(ratios.factors))
 }
 
-// The keynote is exactly the first, changed by these key lines and these moves.
-spec fn is_key_after(key: Key?, lines: [Line], moves: [Move], ratios: RatioTable) -> Bool {
+// The keynote is exactly the one that the piano last gave, changed by the key lines and moves
+// since.
+spec fn is_key_after(key: Key?, lines: [Line], steps: [Step], ratios: RatioTable) -> Bool {
   key?.note == keynote_after(lines) and every factor: Factor {
-    (key?.pitch.power(factor) else 0) == changed_by(lines, ratios, factor) + moved_by(moves, factor)
+    (key?.pitch.power(factor) else 0)
+      == changed_by(lines, ratios, factor)
+        + (if ends_after_piano(lines) { 0 } else { moved_since_piano(steps, factor) })
   }
 }
 
-// Each line is a sound key line, or else has the next step, which is in the key as it then stands.
+// Each line is a sound key line or piano line, or else has the next step, which is in the key as it
+// then stands.
 spec fn are_sung(lines: [Line], steps: [Step], ratios: RatioTable) -> Bool {
   line = lines.last() else return steps.is_empty()
   earlier = lines[..lines.size - 1]
@@ -170,11 +194,40 @@ spec fn are_sung(lines: [Line], steps: [Step], ratios: RatioTable) -> Bool {
     return not is_wrong_key_line(earlier, line, ratios) and are_sung(earlier, steps, ratios)
   }
 
+  if is_piano_line(line) {
+    return line.text == "piano" and are_sung(earlier, steps, ratios)
+  }
+
   steps.last() is some(step)
     and step.sings(line, ratios)
+    and step.is_after_piano == ends_after_piano(earlier)
     and step.keeps_to_key(ratios)
-    and is_key_after(step.key, lines, moves_in(steps), ratios)
+    and is_key_after(step.key, lines, steps, ratios)
     and are_sung(earlier, steps[..steps.size - 1], ratios)
+}
+
+// Whatever was sung before, no drift outlives a piano line unless a held note carries it across.
+pub proof fn piano_leaves_no_drift(lines: [Line], steps: [Step], ratios: RatioTable) {
+  require lines.size >= 2, steps.size >= 1, are_sung(lines, steps, ratios)
+
+  spec piano = lines[lines.size - 2]
+  spec line = lines[lines.size - 1]
+  spec step = steps[steps.size - 1]
+
+  require is_piano_line(piano), not is_key_line(piano)
+  require not is_piano_line(line), not is_key_line(line)
+  require step.is_tuned(), step.before.next(step.chord, step.free_root) returns _
+  require step.chord.first_held() is none
+
+  claim every factor: Factor { (step.key?.pitch else step.after.root).power(factor) == 0 }
+
+  earlier = lines[..lines.size - 1]
+  prove ends_after_piano(earlier) and not ends_after_piano(lines)
+  prove step.is_after_piano and is_key_after(step.key, lines, steps, ratios)
+  prove step.move is none
+  prove every factor: Factor { changed_by(earlier, ratios, factor) == 0 }
+  prove every factor: Factor { changed_by(lines, ratios, factor) == 0 }
+  prove every factor: Factor { moved_since_piano(steps, factor) == 0 }
 }
 
 pub fn trace_piece(piece: [u8], ratios: RatioTable) -> Text {
@@ -182,7 +235,7 @@ pub fn trace_piece(piece: [u8], ratios: RatioTable) -> Text {
 }
 
 fn Trace.of(source: Source, ratios: RatioTable) -> Trace {
-  // Every chord is sung and every key line is applied, once and in order.
+  // Every chord is sung and every key line and piano line is applied, once and in order.
   claim if succeeds {
     source.unreadable is none and are_sung(source.lines, result.steps, ratios)
   }
@@ -212,6 +265,7 @@ fn Trace.of(source: Source, ratios: RatioTable) -> Trace {
 
     if is_piano_line(line) {
       trace.hear_piano(line)
+      proof piano_line_is_followed(before, trace, earlier, line, ratios)
       continue
     }
 
@@ -236,7 +290,10 @@ fn Trace.of(source: Source, ratios: RatioTable) -> Trace {
 // The last chord among these lines has a note on this key.
 spec fn is_sounding(key: PianoKey, lines: [Line], ratios: RatioTable) -> Bool {
   last = lines.last() else return false
-  if is_key_line(last) { return is_sounding(key, lines[..lines.size - 1], ratios) }
+  if is_key_line(last) or is_piano_line(last) {
+    return is_sounding(key, lines[..lines.size - 1], ratios)
+  }
+
   Chord.parse(last, ratios) returns chord and any part in chord.parts { part.note.key() == key }
 }
 
@@ -247,10 +304,11 @@ spec fn has_mistake_on(number: Int, lines: [Line], ratios: RatioTable) -> Bool {
   }
 }
 
-// The line is a wrong key line or isn't a chord, the table can't place its root in the key, or it
-// holds a note that the chord before doesn't have.
+// The line is a wrong key line or piano line or isn't a chord, the table can't place its root in
+// the key, or it holds a note that the chord before doesn't have.
 spec fn has_mistake(earlier: [Line], line: Line, ratios: RatioTable) -> Bool {
   if is_key_line(line) { return is_wrong_key_line(earlier, line, ratios) }
+  if is_piano_line(line) { return line.text != "piano" }
   if Chord.parse(line, ratios) returns chord {
     (keynote_after(earlier) is some(keynote)
         and ratios.offset_of(Interval.between(keynote, chord.root)) is none)
@@ -289,7 +347,11 @@ fn Trace.change_key(edit self, line: Line, ratios: RatioTable) {
 
 // The last chord's notes stay as they were sung, since they may be held or may end the piece.
 fn Trace.hear_piano(edit self, line: Line) {
-  if is_miswritten_piano_line(line) {
+  claim succeeds == (line.text == "piano")
+  claim if succeeds { @has_heard_piano(old self) }
+  claim if fails Mistake(mistake) { mistake.line == line.number }
+
+  if line.text != "piano" {
     fail line.mistake("expected piano alone on its line, in lower case")
   }
 
@@ -363,6 +425,7 @@ fn Trace.sing(edit self, line: Line, chord: Chord, ratios: RatioTable) {
       Step {
         line: line.number,
         chord,
+        is_after_piano: @is_after_piano,
         before: @tuning,
         free_root,
         after: tuning,
@@ -390,10 +453,10 @@ fn find_move(line: Line, chord: Chord, root: Offset, free_root: Offset) -> Move?
 // intervals aren't the piano's, and comes back by itself. A slip is pitch that was lost or gained.
 fn Trace.slip(self, root: Note, drift: Offset) -> Offset? {
   claim match latest_drift(@steps, root.key()) {
-    some(earlier) => result is some(slip) and every factor: Factor {
+    some(earlier) if not @is_after_piano => result is some(slip) and every factor: Factor {
       slip.power(factor) == drift.power(factor) - earlier.power(factor)
     }
-    none => result is none
+    else => result is none
   }
 
   drift.minus(try @latest_drifts.get(root.key()))

@@ -5,8 +5,9 @@ part of report
 spec fn Trace.has_followed(self, lines: [Line], ratios: RatioTable) -> Bool {
   opaque
   are_sung(lines, @steps, ratios)
-    and is_key_after(@key, lines, @moves, ratios)
-    and (@key is not none or @steps.size == lines.size)
+    and is_key_after(@key, lines, @steps, ratios)
+    and @steps.is_empty() != has_chord(lines)
+    and @is_after_piano == ends_after_piano(lines)
     and @is_over(ratios.factors)
     and every key: PianoKey {
       if is_sounding(key, lines, ratios) { @tuning.pitches.has(key) }
@@ -28,6 +29,7 @@ spec fn Trace.can_change_key(self, line: Line, ratios: RatioTable) -> Bool {
 spec fn Trace.has_changed_key(self, before: Trace, line: Line, ratios: RatioTable) -> Bool {
   identical(@steps, before.steps)
     and identical(@tuning, before.tuning)
+    and @is_after_piano == before.is_after_piano
     and @key is some(to)
     and keynote_on(line) == to.note
     and match before.key {
@@ -53,8 +55,37 @@ proof fn key_line_is_followed(
   prove before.key?.note == keynote_after(earlier)
   prove not is_wrong_key_line(earlier, line, ratios)
   prove are_sung(lines, after.steps, ratios)
-  prove identical(after.moves, before.moves)
-  prove is_key_after(after.key, lines, after.moves, ratios)
+  prove is_key_after(after.key, lines, after.steps, ratios)
+  prove every key: PianoKey {
+    is_sounding(key, lines, ratios) == is_sounding(key, earlier, ratios)
+  }
+}
+
+// Piano lines.
+
+spec fn Trace.has_heard_piano(self, before: Trace) -> Bool {
+  identical(@steps, before.steps)
+    and identical(@tuning, before.tuning)
+    and @is_after_piano
+    and @key?.note == before.key?.note
+    and every factor: Factor { (@key?.pitch.power(factor) else 0) == 0 }
+}
+
+proof fn piano_line_is_followed(
+  before: Trace,
+  after: Trace,
+  earlier: [Line],
+  line: Line,
+  ratios: RatioTable,
+) {
+  require before.has_followed(earlier, ratios), not is_key_line(line), is_piano_line(line)
+  require line.text == "piano", after.has_heard_piano(before)
+  claim after.has_followed(earlier + [line], ratios)
+
+  lines = earlier + [line]
+  prove lines[..lines.size - 1] == earlier
+  prove are_sung(lines, after.steps, ratios)
+  prove is_key_after(after.key, lines, after.steps, ratios)
   prove every key: PianoKey {
     is_sounding(key, lines, ratios) == is_sounding(key, earlier, ratios)
   }
@@ -74,6 +105,8 @@ spec fn Trace.has_sung(self, before: Trace, line: Line, chord: Chord, ratios: Ra
     and identical(@steps, before.steps + [step])
     and step.line == line.number
     and identical(step.chord, chord)
+    and step.is_after_piano == before.is_after_piano
+    and not @is_after_piano
     and identical(step.before, before.tuning)
     and identical(step.key, @key)
     and step.follows_key(before.key, ratios)
@@ -105,7 +138,7 @@ proof fn chord_is_followed(
   chord: Chord,
   ratios: RatioTable,
 ) {
-  require before.has_followed(earlier, ratios), not is_key_line(line)
+  require before.has_followed(earlier, ratios), not is_key_line(line), not is_piano_line(line)
   require Chord.parse(line, ratios) returns parsed and identical(chord, parsed)
   require before.can_sing(chord, ratios), after.has_sung(before, line, chord, ratios)
   claim after.has_followed(earlier + [line], ratios)
@@ -115,7 +148,7 @@ proof fn chord_is_followed(
   prove identical(after.steps[..after.steps.size - 1], before.steps)
   prove step.is_tuned() and identical(after.tuning, step.after)
   step_is_sung(step, before.key, line, ratios)
-  key_is_moved(step, before.key, before.moves, after.moves, earlier, line, ratios)
+  key_is_moved(step, before.key, before.steps, earlier, line, ratios)
 }
 
 // Comparing the two roots' powers is as good as comparing their pitches.
@@ -135,16 +168,16 @@ proof fn step_is_sung(step: Step, before: Key?, line: Line, ratios: RatioTable) 
 proof fn key_is_moved(
   step: Step,
   before: Key?,
-  listed: [Move],
-  moves: [Move],
+  steps: [Step],
   earlier: [Line],
   line: Line,
   ratios: RatioTable,
 ) {
-  require step.is_tuned(), step.follows_key(before, ratios), not is_key_line(line)
-  require is_key_after(before, earlier, listed, ratios)
-  require identical(moves, if step.move is some(move) { listed + [move] } else { listed })
-  claim is_key_after(step.key, earlier + [line], moves, ratios)
+  require step.is_tuned(), step.follows_key(before, ratios)
+  require not is_key_line(line), not is_piano_line(line)
+  require is_key_after(before, earlier, steps, ratios)
+  require step.is_after_piano == ends_after_piano(earlier)
+  claim is_key_after(step.key, earlier + [line], steps + [step], ratios)
 }
 
 // Mistakes.
@@ -154,6 +187,8 @@ proof fn refusal_is_a_mistake(trace: Trace, earlier: [Line], line: Line, ratios:
   claim has_mistake(earlier, line, ratios)
     or if is_key_line(line) {
       trace.can_change_key(line, ratios)
+    } else if is_piano_line(line) {
+      line.text == "piano"
     } else {
       Chord.parse(line, ratios) returns chord and trace.can_sing(chord, ratios)
     }
