@@ -220,14 +220,6 @@ pub proof fn piano_leaves_no_drift(lines: [Line], steps: [Step], ratios: RatioTa
   require step.chord.first_held() is none
 
   claim every factor: Factor { (step.key?.pitch else step.after.root).power(factor) == 0 }
-
-  earlier = lines[..lines.size - 1]
-  prove ends_after_piano(earlier) and not ends_after_piano(lines)
-  prove step.is_after_piano and is_key_after(step.key, lines, steps, ratios)
-  prove step.move is none
-  prove every factor: Factor { changed_by(earlier, ratios, factor) == 0 }
-  prove every factor: Factor { changed_by(lines, ratios, factor) == 0 }
-  prove every factor: Factor { moved_since_piano(steps, factor) == 0 }
 }
 
 pub fn trace_piece(piece: [u8], ratios: RatioTable) -> Text {

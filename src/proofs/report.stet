@@ -71,6 +71,7 @@ spec fn Trace.has_heard_piano(self, before: Trace) -> Bool {
     and every factor: Factor { (@key?.pitch.power(factor) else 0) == 0 }
 }
 
+// The prover can do without this, but it shows a reader the third way that the loop goes on.
 proof fn piano_line_is_followed(
   before: Trace,
   after: Trace,
@@ -81,14 +82,6 @@ proof fn piano_line_is_followed(
   require before.has_followed(earlier, ratios), not is_key_line(line), is_piano_line(line)
   require line.text == "piano", after.has_heard_piano(before)
   claim after.has_followed(earlier + [line], ratios)
-
-  lines = earlier + [line]
-  prove lines[..lines.size - 1] == earlier
-  prove are_sung(lines, after.steps, ratios)
-  prove is_key_after(after.key, lines, after.steps, ratios)
-  prove every key: PianoKey {
-    is_sounding(key, lines, ratios) == is_sounding(key, earlier, ratios)
-  }
 }
 
 // Chords.
@@ -144,9 +137,6 @@ proof fn chord_is_followed(
   claim after.has_followed(earlier + [line], ratios)
 
   (lines, step) = (earlier + [line], after.steps[before.steps.size])
-  prove lines[..lines.size - 1] == earlier
-  prove identical(after.steps[..after.steps.size - 1], before.steps)
-  prove step.is_tuned() and identical(after.tuning, step.after)
   step_is_sung(step, before.key, line, ratios)
   key_is_moved(step, before.key, before.steps, earlier, line, ratios)
 }
