@@ -52,7 +52,8 @@ Keep each chord on its own line. Everything before a line's last colon is its la
 In a piece with no key line:
 - The first root is taken from the piano.
 - A held note keeps its pitch and fixes the new root. The notes that aren't held are pure above it.
-- If nothing is held, the root moves by the piano's interval, so the drift stays as it was.
+- If nothing is held, the root moves by the piano's interval, so the drift stays as it was, unless
+  a piano line comes first.
 - In a conflict, the first held note on the line tunes the chord. The others keep their pitches,
   out of tune, until they're sung afresh.
 
@@ -96,6 +97,40 @@ line 7: held F lowers the key by 21.51 cents (81/80).
 moves it, however slightly, is listed with the held note that tuned it. Any conflicts come after
 that list.
 
+## Piano lines
+Where you give the choir its note again, put a **piano line**. It's the word `piano`, in lower case,
+alone on its line but for a comment. It gets no row. A line with a colon is a chord, so
+`piano: C E G` is just sung softly. With examples/verses.chords, which has one on line 7:
+
+```
+line  label    root   drift    slip  tuned from
+   2  verse 1  C       0.00          the piano
+   3           A     -15.64          held C
+   4           D     -17.60          held A
+   5           G     -19.55          held D
+   6           C     -21.51  -21.51  held G
+   8  verse 2  C       0.00          the piano
+   9           A     -15.64          held C
+  10           D     -17.60          held A
+  11           G     -19.55          held D
+  12           C     -21.51  -21.51  held G
+
+The last root, C, is 21.51 cents flat of piano tuning.
+```
+
+- With no key, the next chord's root is taken from the piano.
+- In a key, the keynote goes back to the piano's pitch, and the next root is pure above it. Going
+  back isn't a move. The list of moves and its total still cover the whole piece.
+- Either way, that chord is tuned from "the piano", and slips start afresh.
+- Piano lines and key lines apply in turn. `key G`, then `piano`, gives the piano's G. The other
+  order gives a G that's pure above the piano's old keynote.
+- A piano line may come anywhere. Two in a row are as good as one, and one after the last chord
+  changes nothing.
+
+**A note that's held across a piano line keeps its pitch,** and fixes the root as it always does. If
+that isn't the root that the piano gives, the row names the held note, and in a key it's listed as a
+move. To take the piano's pitch, leave the `~` off that chord.
+
 ## Exit codes
 The exit code is 0 for a report, with or without conflicts, 1 for a mistake in a file, 2 for a wrong
 command line or a file that can't be read, and 3 if the report couldn't be written.
@@ -114,30 +149,35 @@ A pitch is kept exactly, as powers of the factors of your ratios, and is rounded
   piece that has chords is only refused at a line that has a mistake.
 - **Each chord is tuned from the one just before it.** A held note keeps exactly the same pitch, and
   every other note is exactly its interval above the root. The note with the first `~` fixes the
-  root. With no key, the first root is the piano's, and with nothing held the drift doesn't change.
+  root. With no key, the first root is the piano's, and with nothing held the drift doesn't change
+  but at a piano line.
+- **The piano gives exactly its own pitch,** however far the choir had drifted. After a piano line,
+  a root with no key and nothing held is exactly the piano's. In a key, the keynote goes back to
+  exactly the piano's.
 - **In a key, each root is exactly your table's interval above the keynote on its row.**
 - **Only the listed held notes move the key.** Each row's keynote is the one on the latest key line.
-  Its pitch is exactly the piano's first keynote, changed by your key lines and the moves so far. A
-  move is listed exactly when a chord's root isn't pure above the keynote as it stood, however
-  slightly, with that chord's line, its first held note and the exact distance. The total is the
-  exact sum of the moves.
+  Its pitch is exactly the keynote that the piano last gave, changed by your key lines and the moves
+  since. A move is listed exactly when a chord's root isn't pure above the keynote as it stood,
+  however slightly, with that chord's line, its first held note and the exact distance. The total is
+  the exact sum of all the moves.
 - **Equal pitches have equal powers,** and different pitches never do. The factors share no divisor
   and make every ratio, so the powers stand for exact fractions, and no rounding builds up in them.
 - **A chord's row is flagged exactly when two of its held notes disagree** as such fractions,
   however slightly. That's exactly when one of its notes is out of tune. Every such pair is found,
   with its exact gap, and no other pair is.
 - **Each chord has one row,** with its own line, label, root and drift, and any key and key drift.
-  A slip is worked out from the latest chord on the same piano key.
+  A slip is worked out from the latest chord on the same piano key, and never across a piano line.
 
-The proofs start once a line's comment and label are cut off, it's known for a chord or a key line,
-and its notes, intervals and numbers are read. They stop before a pitch is rounded to cents, and
-before the rows and the moves are laid out. They don't cover a run that overflows or runs out of
-memory. src/distance.stet says what they mean by a pitch.
+The proofs start once a line's comment and label are cut off, it's known for a chord, a key line or a
+piano line, and its notes, intervals and numbers are read. They stop before a pitch is rounded to
+cents, and before the rows and the moves are laid out. They don't cover a run that overflows or runs
+out of memory. src/distance.stet says what they mean by a pitch.
 
 **Only tested:**
 - Cutting off comments and labels, refusing other line breaks, and reading names and numbers. Every
   note's name and key is tried, with every interval between two notes.
-- Telling a key line from a chord, reading its words, and spotting the label `key`.
+- Telling key lines and piano lines from chords, reading a key line's words, and spotting the label
+  `key`.
 - That the earliest mistake is the one reported, the line that's given for one in the table, and
   the words of each message.
 - Turning powers into cents, and a gap into a ratio. Each figure is worked out afresh, to the
@@ -145,11 +185,13 @@ memory. src/distance.stet says what they mean by a pitch.
 - Whether a move "lowers" or "raises" the key. That's tested on distances as small as 2^-500.
 - The rest of the printed report: its layout, the slip and "tuned from" columns, the last root and
   key, and the lines that describe moves and conflicts.
+- That a piece with no piano line gives the same whole report as before there were piano lines.
 - The command line, passing the files to the proved code, and the exit codes.
 
 Whole reports are compared with a separate model that multiplies exact fractions (src/model.tests).
-It draws doubled notes, double sharps and flats, labels, comments, key lines, terms of up to 63
-bits, and mistakes in both files. A piece of a million chords sinks 125,000 commas and comes back to
-exactly 0, in about two seconds, with a key or without.
+It draws doubled notes, double sharps and flats, labels, comments, key lines, piano lines, terms of
+up to 63 bits, and mistakes in both files. A piece of a million chords sinks 125,000 commas and
+comes back to exactly 0, in about two seconds, with a key or without. Another is brought back by
+100,000 piano lines.
 
 **Checked as it runs:** that no power or count of cents overflows.

@@ -14,6 +14,10 @@ import ./source { Mistake }
 // To follow the key, put a line such as `key C` or `key F# minor` before the first chord, and
 // another wherever the key changes. A chord with nothing held is then tuned from the keynote, and
 // the report lists each held note that moves the key.
+//
+// Where the piano gives the pitch again, put the word `piano` alone on a line. The next root, or in
+// a key the keynote, is then the piano's, and slips start afresh. A note that's held across that
+// line still keeps its pitch and fixes the root.
 data Options {
   ratios: cli.File,       // the table of interval ratios
   piece: cli.FileOrDash,  // the chord sequence, or - for standard input

@@ -667,6 +667,7 @@ test "files that can't be read, and the command line" with scenarios {
     expect run_command("just").exit_code == 2
     expect run_command("--help").stdout.contains("M3 = 5/4")
     expect run_command("--help").stdout.contains("key F# minor")
+    expect run_command("--help").stdout.contains("`piano`")
   })
 }
 
