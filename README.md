@@ -168,8 +168,8 @@ A pitch is kept exactly, as powers of the factors of your ratios, and is rounded
 - **Each chord has one row,** with its own line, label, root and drift, and any key and key drift.
   A slip is worked out from the latest chord on the same piano key, and never across a piano line.
 
-The proofs start once a line's comment and label are cut off, it's known for a chord, a key line or a
-piano line, and its notes, intervals and numbers are read. They stop before a pitch is rounded to
+The proofs start once a line's comment and label are cut off, it's known for a chord, a key line or
+a piano line, and its notes, intervals and numbers are read. They stop before a pitch is rounded to
 cents, and before the rows and the moves are laid out. They don't cover a run that overflows or runs
 out of memory. src/distance.stet says what they mean by a pitch.
 
