@@ -136,42 +136,40 @@ The exit code is 0 for a report, with or without conflicts, 1 for a mistake in a
 command line or a file that can't be read, and 3 if the report couldn't be written.
 
 ## What's proved, and what's tested
-A pitch is kept exactly, as powers of the factors of your ratios, and is rounded only to be printed.
-
 **Proved,** for every table and piece, however long:
 - **No line is skipped.** Each line that has more than space and a comment is read, in order and
   with its own number, or else the run stops at a mistake.
-- **The table is yours.** Each interval is tuned by exactly the ratio that was read for it, and no
-  other interval has a ratio, but for the pure unison. A table whose lines can all be read is
-  refused exactly when a ratio is more than a semitone out, bends an octave or contradicts another.
-- **A chord is what you wrote after its label.** Its root is the first note, and none is lost or
-  added. A note is held exactly when it has a `~`, and its interval is the table's from the root. A
-  piece that has chords is only refused at a line that has a mistake.
-- **Each chord is tuned from the one just before it.** A held note keeps exactly the same pitch, and
-  every other note is exactly its interval above the root. The note with the first `~` fixes the
-  root. With no key, the first root is the piano's, and with nothing held the drift doesn't change
-  but at a piano line.
-- **The piano gives exactly its own pitch,** however far the choir had drifted. After a piano line,
-  a root with no key and nothing held is exactly the piano's. In a key, the keynote goes back to
-  exactly the piano's.
-- **In a key, each root is exactly your table's interval above the keynote on its row.**
-- **Only the listed held notes move the key.** Each row's keynote is the one on the latest key line.
-  Its pitch is exactly the keynote that the piano last gave, changed by your key lines and the moves
-  since. A move is listed exactly when a chord's root isn't pure above the keynote as it stood,
-  however slightly, with that chord's line, its first held note and the exact distance. The total is
-  the exact sum of all the moves.
-- **Equal pitches have equal powers,** and different pitches never do. The factors share no divisor
-  and make every ratio, so the powers stand for exact fractions, and no rounding builds up in them.
-- **A chord's row is flagged exactly when two of its held notes disagree** as such fractions,
-  however slightly. That's exactly when one of its notes is out of tune. Every such pair is found,
-  with its exact gap, and no other pair is.
-- **Each chord has one row,** with its own line, label, root and drift, and any key and key drift.
-  A slip is worked out from the latest chord on the same piano key, and never across a piano line.
+- **The table is yours.** Each interval is tuned by exactly the ratio that was read for it. The
+  program adds only the pure unison.
+- **Only mistakes are refused.** A table whose lines can all be read is refused exactly when a ratio
+  is more than a semitone out, makes a unison or an octave impure, or contradicts another. A piece
+  that has chords is only refused at a line that has a mistake.
+- **A chord is what you wrote after its label.** Its root is the first note, and no note is lost or
+  added. A note is held exactly when it has a `~`.
+- **A held note keeps exactly the same pitch.** The first one on the line fixes the root, and each
+  note that isn't held is exactly your table's interval above that root.
+- **With no key, only held notes and piano lines change the drift.** The first root is the piano's.
+- **The piano gives exactly its own pitch,** however far the choir had drifted. It gives it to the
+  keynote, or with no key, to the next root. But a note that's held across the piano line still
+  fixes that root, and so can bring the drift straight back.
+- **In a key, each root is exactly your table's interval above the keynote on its row.** That
+  keynote is the note on the latest key line.
+- **Only the listed held notes move the key.** The keynote's pitch is exactly the one that the piano
+  last gave, changed by your key lines and the moves since.
+- **Every move is found, however slight,** with its line, its held note and its exact size. A move
+  is a chord whose root isn't pure above the keynote as it stood. The total is their exact sum.
+- **Rounding never builds up.** Pitches are kept and compared exactly, so two that are equal are
+  never taken as different, or the other way round.
+- **A chord is flagged exactly when two of its held notes disagree,** however slightly. That's
+  exactly when one of its notes is out of tune. Every such pair is found, with its exact gap, and no
+  other pair is.
+- **Each chord has one row,** with its own line number, root and drift, and any key and key drift.
+- **A slip is measured from the latest chord whose root is on the same piano key,** and never across
+  a piano line. That the row shows that slip is only tested.
 
-The proofs start once a line's comment and label are cut off, it's known for a chord, a key line or
-a piano line, and its notes, intervals and numbers are read. They stop before a pitch is rounded to
-cents, and before the rows and the moves are laid out. They don't cover a run that overflows or runs
-out of memory. src/distance.stet says what they mean by a pitch.
+The proofs cover the tuning, and not the reading before it or the printing after it. So a pitch is
+proved exact, but the figure in cents that's printed for it is only tested. Nor do they cover a run
+that overflows or runs out of memory. src/distance.stet says what they mean by a pitch.
 
 **Only tested:**
 - Cutting off comments and labels, refusing other line breaks, and reading names and numbers. Every
@@ -180,11 +178,11 @@ out of memory. src/distance.stet says what they mean by a pitch.
   `key`.
 - That the earliest mistake is the one reported, the line that's given for one in the table, and
   the words of each message.
-- Turning powers into cents, and a gap into a ratio. Each figure is worked out afresh, to the
-  nearest hundredth of a cent, and is tested after as many as thirty billion steps.
+- Turning an exact pitch into cents, and a gap into a ratio. Each figure is worked out afresh, to
+  the nearest hundredth of a cent, and is tested after as many as thirty billion steps.
 - Whether a move "lowers" or "raises" the key. That's tested on distances as small as 2^-500.
-- The rest of the printed report: its layout, the slip and "tuned from" columns, the last root and
-  key, and the lines that describe moves and conflicts.
+- The rest of the printed report: its layout, the label, slip and "tuned from" columns, the last
+  root and key, and the lists of moves and conflicts.
 - That a piece with no piano line gives the same whole report as before there were piano lines.
 - The command line, passing the files to the proved code, and the exit codes.
 
@@ -194,4 +192,4 @@ up to 63 bits, and mistakes in both files. A piece of a million chords sinks 125
 comes back to exactly 0, in about two seconds, with a key or without. Another is brought back by
 100,000 piano lines.
 
-**Checked as it runs:** that no power or count of cents overflows.
+**Checked as it runs:** that no number overflows. If one did, the run would stop.
