@@ -42,3 +42,54 @@ These all do what README.md or NOTES.md says, but could mislead a director. The 
      line end. `C E G / A ~C ~Everse 2: F A C` ends "exactly at piano tuning", and not 15.64 flat.
    - A table with its thirds swapped, `M3 = 6/5`, `m3 = 5/4` and `P5 = 3/2`, is accepted.
      `C E G / A ~C ~E` then ends 86.31 cents flat.
+
+## 2027-01-06, a second look, at 11db1f8
+**No bug found.** The code hasn't changed since the review above, so I looked where it didn't.
+Inputs are written as they are there. I ran both the ordinary build and the release build.
+
+### What I tried
+- About 1,500 ratios built to put a drift at the edge between two hundredths of a cent, flat and
+  sharp, the nearest within 10^-35 cents. Each was rounded the right way.
+- 1,384 ratios at the semitone limit, for every interval from `ddddd1` to `AAAAA15`. Each was
+  accepted or refused rightly.
+- 200 pieces with a known answer: a Pythagorean table in unreduced and compound ratios, all 35
+  spellings, and chords of up to twelve notes. Every drift was right, nothing was flagged, the key
+  never moved, and the two builds agreed. Twelve held notes, some respelled, gave the expected 52
+  conflicts.
+- Links, a loop of links, odd and non-UTF-8 file names, slow named pipes, non-blocking streams, a
+  terminal as input and as output, and appending the report to a file.
+- A table and a piece cut short at every byte, and 5,000 runs with damaged bytes. Nothing panicked,
+  and no cut table gave a wrong report.
+- The time for one piece in a key, under five tables. A million chords took 3 to 8 s, but 111 s with
+  equal temperament in 16 digits, as in `P5 = 1498307076876682/1000000000000000`, where each move is
+  tiny. I don't count that as a bug, since 10,000 chords, more than a real piece, took 1.5 s.
+
+### For the owner to decide
+These all follow the tickets, README.md or NOTES.md, but could mislead a director. The worst is
+first.
+
+1. **Changing key and coming back can gain a comma with nothing held.**
+   `key C / C E G / key D / D F# A / key C / C E G` ends 21.51 cents sharp, and says "No held note
+   moves the key." Nothing names the cause. Going by Bb or F# does the same. In the example table,
+   `M2` and `m7` don't make an octave, and nor do `A4` and `d5`. With `m7 = 16/9` that piece ends at
+   0.00, but that retunes every chord with a minor seventh too. Should the report name such a key
+   line?
+2. **A piano line above a verse's key line starts that verse off pitch.**
+   `key C / C E G / key A minor / A C E / piano / key C / C E G` shows the last C at +15.64, tuned
+   from "the piano". With `key C / piano` it's 0.00. The ticket asks for this, but it's the order
+   that you get by joining verse files with `piano` between them, if each begins with its key.
+3. **In a conflict, the order of the `~` notes can show a pitch that nobody sings.**
+   - `C E G D A / D F ~A ~D` says "The last root, D, is 17.60 cents flat", though the only D is held
+     at +3.91. Should a held root tune its chord, wherever its `~` is?
+   - `key C / C E G D A / G B ~D ~A / G B ~A ~D` lists a move of 21.51 cents at the last chord,
+     which only repeats the one before with its notes in another order.
+4. **A root's spelling can move the key, or show a slip where no pitch was lost.**
+   - `key C / C E G / ~E G# B / ~Ab C Eb / C E G` ends 41.06 cents flat. With `~G# B# D#`, which
+     sounds just the same, it ends at 0.00.
+   - `key C / G# B# D# / Ab C Eb` shows a slip of +41.06 while the key stays at 0.00, though
+     README.md says that a slip shows "where pitch was really lost".
+5. **A rehearsal letter from A to G on its own line is sung.** `C E G / A ~C ~E / C / F A ~C` ends
+   17.60 cents flat, and 1.96 flat without the letter. The extra row is the only sign.
+6. **A byte-order mark in mid-file gets a puzzling message.** Join two files of `C E G` that each
+   begin with one. Line 2 is refused with "'C' isn't a note, such as C, …", where the mark is inside
+   the quotes and can't be seen.
