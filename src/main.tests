@@ -588,6 +588,22 @@ test "notes that are held across a piano line can still conflict" with scenarios
   })
 }
 
+test "a ~ in the first chord after a piano line is a mistake" with scenarios {
+  with_tool(() => {
+    (piece, line) = each(
+      ("key C\nC E G\nA ~C ~E\nD F ~A\npiano\nG B ~D\n", 6),
+      ("C E G\npiano\n~C E G", 3),  // It agrees with the piano.
+      ("C E G A D\npiano\n~D F ~A", 3),
+      ("C E G\npiano\n\nalto: ~E", 4),
+      ("key C\nC E G\nkey G\npiano\n~G B D", 5),
+      ("key C\nC E G\npiano\nkey G\nG B D ~G", 5),
+    )
+
+    message = "a note can't be held across a piano line, so remove the ~ or the piano line"
+    expect run_command("just -", input: piece) == refused(1, "standard input:{line}: {message}")
+  })
+}
+
 test "a miswritten piano line is a mistake that shows the right form" with scenarios {
   with_tool(() => {
     line = each("piano C", "Piano", "PIANO // verse 2: all", "piano\u{a0}piano", "piAno key G")
