@@ -62,6 +62,9 @@ type Trace {
   // Each step's move is listed, in order, and there are no others.
   claim identical(@moves, moves_in(@steps))
 
+  // Nothing is carried across a piano line, so pitch that was lost before it can't count again.
+  claim every step in @steps { step.heeds_piano() }
+
   // Each has its own row, which is flagged exactly when that step found a conflict.
   claim @rows.size == @steps.size + 1
     and every at, step in @steps { step.is_shown_by(@rows[at + 1]) }
@@ -135,6 +138,10 @@ spec fn Step.is_moved_by(self, move: Move) -> Bool {
     and every factor: Factor {
       move.shift.power(factor) == @after.root.power(factor) - @free_root.power(factor)
     }
+}
+
+spec fn Step.heeds_piano(self) -> Bool {
+  not @is_after_piano or (@move is none and every part in @chord.parts { not part.is_held })
 }
 
 spec fn Step.is_shown_by(self, row: [Text]) -> Bool {
