@@ -1,11 +1,7 @@
 # Notes
 
 ## Open questions
-- **What should a note that's held across a piano line do?** The ticket takes the next root from the
-  piano, but rules 1 and 2 say that a held note keeps its pitch and fixes that root. Where the two
-  differ, the rules win for now: the row says "held G" and not "the piano", and the choir stays as
-  flat as it was. In a key, the keynote still goes back, so that note moves it again, and the move
-  is listed and counted in the total. Would you rather have such a `~` refused as a mistake?
+None.
 
 ## Rules that must always hold
 1. A note that I hold keeps exactly the same pitch in the next chord.
@@ -65,10 +61,8 @@
   `piano: C E G` is sung and `bar 9: piano` isn't a piano line.
 - A piano line may come before the first key line, but doesn't let that come after a chord. Two in a
   row are as good as one, and one after the last chord changes nothing in the report.
-- A piano line gives the pitch to the next chord alone. If that chord's first held note demands just
-  the root that the piano gives, it's tuned from "the piano". Slips start afresh either way.
-- After a note is held across a piano line, a move may be no ratio of whole numbers, and is then
-  given in cents alone.
+- For a `~` in the first chord after a piano line, I'm told to remove the `~` or the piano line,
+  even if there's no chord before, or it doesn't have that note.
 - A count of chords has commas, as in `250,000 chords`, and a line's number doesn't.
 - Files are UTF-8, though a comment needn't be. Their lines end with LF or CR LF, and any other line
   break within a line, such as a lone CR or U+2028, is a mistake.

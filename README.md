@@ -127,9 +127,8 @@ The last root, C, is 21.51 cents flat of piano tuning.
 - A piano line may come anywhere. Two in a row are as good as one, and one after the last chord
   changes nothing.
 
-**A note that's held across a piano line keeps its pitch,** and fixes the root as it always does. If
-that isn't the root that the piano gives, the row names the held note, and in a key it's listed as a
-move. To take the piano's pitch, leave the `~` off that chord.
+**A `~` in the first chord after a piano line is a mistake,** even where the pitches agree, since
+the choir can't both hold its note and take the piano's. Remove the `~` or the piano line.
 
 ## Exit codes
 The exit code is 0 for a report, with or without conflicts, 1 for a mistake in a file, 2 for a wrong
@@ -150,8 +149,7 @@ command line or a file that can't be read, and 3 if the report couldn't be writt
   note that isn't held is exactly your table's interval above that root.
 - **With no key, only held notes and piano lines change the drift.** The first root is the piano's.
 - **The piano gives exactly its own pitch,** however far the choir had drifted. It gives it to the
-  keynote, or with no key, to the next root. But a note that's held across the piano line still
-  fixes that root, and so can bring the drift straight back.
+  keynote, or with no key, to the next root. That chord holds no note and lists no move.
 - **In a key, each root is exactly your table's interval above the keynote on its row.** That
   keynote is the note on the latest key line.
 - **Only the listed held notes move the key.** The keynote's pitch is exactly the one that the piano

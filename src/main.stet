@@ -16,8 +16,8 @@ import ./source { Mistake }
 // the report lists each held note that moves the key.
 //
 // Where the piano gives the pitch again, put the word `piano` alone on a line. The next root, or in
-// a key the keynote, is then the piano's, and slips start afresh. A note that's held across that
-// line still keeps its pitch and fixes the root.
+// a key the keynote, is then the piano's, and slips start afresh. No note can be held across that
+// line, so a ~ in the next chord is a mistake.
 data Options {
   ratios: cli.File,       // the table of interval ratios
   piece: cli.FileOrDash,  // the chord sequence, or - for standard input

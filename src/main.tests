@@ -503,96 +503,15 @@ test "a chord labeled piano is only sung softly" with scenarios {
   })
 }
 
-test "a note that's held across a piano line keeps its pitch, and fixes the root" with scenarios {
-  with_tool(() => {
-    piece = """
-      C E G
-      piano
-      ~C E G // It agrees with the piano.
-      A ~C ~E
-      piano
-      ~A C E // It doesn't.
-      F A C
-      """
-
-    expect run_command("just -", input: piece) == printed("""
-      line  label  root   drift  slip  tuned from
-         1         C       0.00        the piano
-         3         C       0.00        the piano
-         4         A     -15.64        held C
-         6         A     -15.64        held A
-         7         F     -15.64        nothing held
-
-      The last root, F, is 15.64 cents flat of piano tuning.
-      """)
-  })
-}
-
-test "a note that's held across a piano line can move the key again" with scenarios {
-  with_tool(() => {
-    piece = """
-      key C
-      C E G
-      piano
-      A ~C ~E
-      D F ~A
-      piano
-      G B ~D
-      """
-
-    expect run_command("just -", input: piece) == printed("""
-      line  label  root   drift  slip  key  key drift  tuned from
-         2         C       0.00        C         0.00  the key
-         4         A     -15.64        C         0.00  the piano
-         5         D     -17.60        C       -21.51  held A
-         7         G     -19.55        C       -21.51  held D
-
-      The last root, G, is 19.55 cents flat of piano tuning.
-      The key, C, is 21.51 cents flat of piano tuning.
-
-      Held notes move the key in 2 chords, by -43.01 cents in all:
-      line 5: held A lowers the key by 21.51 cents (81/80).
-      line 7: held D lowers the key by 21.51 cents (81/80).
-      """)
-  })
-}
-
-test "a move from the piano's pitch needn't be a ratio of whole numbers" with scenarios {
-  with_tool(() => {
-    expect run_command("just -", input: "key C\nC E G\nkey G\npiano\n~G B D") == printed("""
-      line  label  root  drift  slip  key  key drift  tuned from
-         2         C      0.00        C         0.00  the key
-         5         G     +1.96        G        +1.96  held G
-
-      The last root, G, is 1.96 cents sharp of piano tuning.
-      The key, G, is 1.96 cents sharp of piano tuning.
-
-      Held notes move the key in 1 chord, by +1.96 cents in all:
-      line 5: held G raises the key by 1.96 cents.
-      """)
-  })
-}
-
-test "notes that are held across a piano line can still conflict" with scenarios {
-  with_tool(() => {
-    expect run_command("just -", input: "C E G A D\npiano\n~D F ~A") == printed("""
-      line  label  root  drift  slip  tuned from
-         1         C      0.00        the piano
-         3         D     +3.91        held D      CONFLICT
-
-      The last root, D, is 3.91 cents sharp of piano tuning.
-
-      Held notes conflict in 1 chord:
-      line 3: held D and A disagree by 21.51 cents (81/80). D puts the root at +3.91, A at -17.60.
-      """)
-  })
-}
-
 test "a ~ in the first chord after a piano line is a mistake" with scenarios {
   with_tool(() => {
     (piece, line) = each(
       ("key C\nC E G\nA ~C ~E\nD F ~A\npiano\nG B ~D\n", 6),
       ("C E G\npiano\n~C E G", 3),  // It agrees with the piano.
+      ("C E G\nA ~C ~E\npiano\n~A C E", 4),
+      ("key C\nC E G\npiano\nA ~C ~E", 4),
+      ("piano\n~C E G", 2),
+      ("C E G\npiano\nD ~F A", 3),
       ("C E G A D\npiano\n~D F ~A", 3),
       ("C E G\npiano\n\nalto: ~E", 4),
       ("key C\nC E G\nkey G\npiano\n~G B D", 5),
@@ -616,8 +535,7 @@ test "a piano line isn't a chord, and excuses no other mistake" with scenarios {
   with_tool(() => {
     (piece, message) = each(
       ("piano\n// no chords yet\n", " there are no chords"),
-      ("piano\n~C E G", "2: C can't be held into the first chord"),
-      ("C E G\npiano\nD ~F A", "3: F is held, but the chord before doesn't have it"),
+      ("C E G\npiano\nG B D\n~C E G", "4: C is held, but the chord before doesn't have it"),
       ("C E G\npiano\nkey G\nG B D", "3: the first key line has to come before the first chord"),
       ("key C\nC\npiano\nD#", "4: the table has no ratio for A2, from the key C up to D#"),
     )

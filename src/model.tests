@@ -256,6 +256,8 @@ pub fn write_out(piece: ModelPiece, kinds: Cues) -> List<Written> {
         text = "piano{style.gap.written}{pianos.comment.written}"
         unnumbered.insert(Int(place) % (unnumbered.size + 1), (:piano, text))
       }
+
+      before.clear()  // Nothing can be held across a piano line.
     }
 
     var cues = List<WrittenCue>()
@@ -298,6 +300,8 @@ fn choose_word(voice: Voice, before: [Word], so_far: [Word]) -> Word {
     :held(pick, _) | :doubled(pick, _) => Word { note: Int(pick) % 35, holds: false }
   }
 }
+
+fn Written.is_after_piano(self) -> Bool { @cues.any(written => written.cue is :piano) }
 
 pub fn Written.notes(self) -> Text {
   notes = @words
@@ -342,7 +346,7 @@ pub fn report(table: Map<Int, ModelRatio>, chords: [Written]) -> Text {
 
     root_note = chord.words[0].note
     given: Sound? = match keynote {
-      _ if chord.cues.all(written => written.cue is not :piano) => none
+      _ if not chord.is_after_piano() => none
       some(note) => key.times(table[root_note - note].sound()).in_first_octave()
       none => sound(1, 1, 0)
     }
@@ -372,12 +376,11 @@ pub fn report(table: Map<Int, ModelRatio>, chords: [Written]) -> Text {
       }
     } else if given is some(pitch) {
       root = pitch
+      source = "the piano"
     } else if keynote is some(note) {
       root = key.times(table[root_note - note].sound()).in_first_octave()
       source = "the key"
     }
-
-    if given == root { source = "the piano" }
 
     for at, (second_name, second) in demands {
       for (first_name, first) in demands[..at] {
@@ -498,6 +501,7 @@ pub type ChordTypo =
   | no_note
   | two_spellings
   | not_sounding
+  | held_across_piano
   | not_utf8
   | lone_cr
   | key_label
@@ -523,6 +527,11 @@ pub fn spoil_chord(chords: [Written], at: Size, typo: ChordTypo) -> (List<u8>, T
         "{note_name(last)} and {other} are one key, so spell them alike",
       )
     }
+    :held_across_piano | :not_sounding if chords[at].is_after_piano() => (
+      concat(["{notes} ~{note_name(last)}"]),
+      "a note can't be held across a piano line, so remove the ~ or the piano line",
+    )
+    :held_across_piano => none
     :not_sounding => {
       silent = try words.first_where(
         word => at == 0 or chords[at - 1].words.all(other => other.note % 12 != word.note % 12)

@@ -213,7 +213,7 @@ spec fn are_sung(lines: [Line], steps: [Step], ratios: RatioTable) -> Bool {
     and are_sung(earlier, steps[..steps.size - 1], ratios)
 }
 
-// Whatever was sung before, no drift outlives a piano line unless a held note carries it across.
+// Whatever was sung before, no drift outlives a piano line.
 pub proof fn piano_leaves_no_drift(lines: [Line], steps: [Step], ratios: RatioTable) {
   require lines.size >= 2, steps.size >= 1, are_sung(lines, steps, ratios)
 
@@ -224,7 +224,7 @@ pub proof fn piano_leaves_no_drift(lines: [Line], steps: [Step], ratios: RatioTa
   require is_piano_line(piano), not is_key_line(piano)
   require not is_piano_line(line), not is_key_line(line)
   require step.is_tuned(), step.before.next(step.chord, step.free_root) returns _
-  require step.chord.first_held() is none
+  require step.heeds_piano()
 
   claim every factor: Factor { (step.key?.pitch else step.after.root).power(factor) == 0 }
 }
@@ -304,7 +304,7 @@ spec fn has_mistake_on(number: Int, lines: [Line], ratios: RatioTable) -> Bool {
 }
 
 // The line is a wrong key line or piano line or isn't a chord, the table can't place its root in
-// the key, or it holds a note that the chord before doesn't have.
+// the key, or it holds a note across a piano line or that the chord before doesn't have.
 spec fn has_mistake(earlier: [Line], line: Line, ratios: RatioTable) -> Bool {
   if is_key_line(line) { return is_wrong_key_line(earlier, line, ratios) }
   if is_piano_line(line) { return line.text != "piano" }
@@ -312,7 +312,8 @@ spec fn has_mistake(earlier: [Line], line: Line, ratios: RatioTable) -> Bool {
     (keynote_after(earlier) is some(keynote)
         and ratios.offset_of(Interval.between(keynote, chord.root)) is none)
       or any part in chord.parts {
-        part.is_held and not is_sounding(part.note.key(), earlier, ratios)
+        part.is_held
+          and (ends_after_piano(earlier) or not is_sounding(part.note.key(), earlier, ratios))
       }
   } else {
     true
@@ -344,7 +345,7 @@ fn Trace.change_key(edit self, line: Line, ratios: RatioTable) {
   @key = key
 }
 
-// The last chord's notes stay as they were sung, since they may be held or may end the piece.
+// The last chord's notes stay as they were sung, since they may end the piece.
 fn Trace.hear_piano(edit self, line: Line) {
   claim succeeds == (line.text == "piano")
   claim if succeeds { @has_heard_piano(old self) }
@@ -364,6 +365,10 @@ fn Trace.sing(edit self, line: Line, chord: Chord, ratios: RatioTable) {
   claim succeeds == (old self).can_sing(chord, ratios)
   claim if succeeds { @has_sung(old self, line, chord, ratios) }
   claim if fails Mistake(mistake) { mistake.line == line.number }
+
+  if @is_after_piano and chord.first_held() is not none {
+    fail line.mistake("a note can't be held across a piano line, so remove the ~ or the piano line")
+  }
 
   // With nothing held, the root is pure above the keynote. With no key, it's the piano's after a
   // piano line, and otherwise the drift stays as it was.
@@ -389,10 +394,9 @@ fn Trace.sing(edit self, line: Line, chord: Chord, ratios: RatioTable) {
     @moves.push(found)
   }
 
-  // A note that's held across a piano line keeps its pitch, so it may overrule the piano.
   source = match chord.first_held() {
-    _ if @is_after_piano and tuning.root.is_same(free_root) => "the piano"
     some(part) => "held {part.note}"
+    none if @is_after_piano => "the piano"
     none if @key is not none => "the key"
     none => if @last_root is none { "the piano" } else { "nothing held" }
   }

@@ -87,6 +87,7 @@ proof fn piano_line_is_followed(
 // Chords.
 
 spec fn Trace.can_sing(self, chord: Chord, ratios: RatioTable) -> Bool {
+  if @is_after_piano and chord.first_held() is not none { return false }
   @tuning.can_hold(chord) and match @key {
     some(key) => ratios.offset_of(Interval.between(key.note, chord.root)) is not none
     none => true
