@@ -445,6 +445,32 @@ test "piano lines and key lines apply in turn" with scenarios {
   })
 }
 
+test "a verse starts at the piano's pitch, though its key line comes second" with scenarios {
+  with_tool(() => {
+    piece = """
+      key C
+      C E G
+      key A minor
+      A C E
+      piano
+      key C
+      C E G
+      """
+
+    expect run_command("just -", input: piece) == printed("""
+      line  label  root   drift  slip  key  key drift  tuned from
+         2         C       0.00        C         0.00  the key
+         4         A     -15.64        A       -15.64  the key
+         7         C       0.00        C         0.00  the piano
+
+      The last root, C, is exactly at piano tuning.
+      The key, C, is exactly at piano tuning.
+
+      No held note moves the key.
+      """)
+  })
+}
+
 test "a piano line may come first, twice or last" with scenarios {
   with_tool(() => {
     piece = """
