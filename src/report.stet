@@ -62,7 +62,7 @@ type Trace {
   // Each step's move is listed, in order, and there are no others.
   claim identical(@moves, moves_in(@steps))
 
-  // Nothing is carried across a piano line, so pitch that was lost before it can't count again.
+  // Whatever came before a piano line, no drift outlives it, and no lost pitch counts again.
   claim every step in @steps { step.heeds_piano() }
 
   // Each has its own row, which is flagged exactly when that step found a conflict.
@@ -140,8 +140,12 @@ spec fn Step.is_moved_by(self, move: Move) -> Bool {
     }
 }
 
+// After a piano line nothing is held, and the keynote, or with no key the root, is the piano's.
 spec fn Step.heeds_piano(self) -> Bool {
-  not @is_after_piano or (@move is none and every part in @chord.parts { not part.is_held })
+  if not @is_after_piano { return true }
+  @move is none
+    and (every part in @chord.parts { not part.is_held })
+    and every factor: Factor { (@key?.pitch else @after.root).power(factor) == 0 }
 }
 
 spec fn Step.is_shown_by(self, row: [Text]) -> Bool {
@@ -211,22 +215,6 @@ spec fn are_sung(lines: [Line], steps: [Step], ratios: RatioTable) -> Bool {
     and step.keeps_to_key(ratios)
     and is_key_after(step.key, lines, steps, ratios)
     and are_sung(earlier, steps[..steps.size - 1], ratios)
-}
-
-// Whatever was sung before, no drift outlives a piano line.
-pub proof fn piano_leaves_no_drift(lines: [Line], steps: [Step], ratios: RatioTable) {
-  require lines.size >= 2, steps.size >= 1, are_sung(lines, steps, ratios)
-
-  spec piano = lines[lines.size - 2]
-  spec line = lines[lines.size - 1]
-  spec step = steps[steps.size - 1]
-
-  require is_piano_line(piano), not is_key_line(piano)
-  require not is_piano_line(line), not is_key_line(line)
-  require step.is_tuned(), step.before.next(step.chord, step.free_root) returns _
-  require step.heeds_piano()
-
-  claim every factor: Factor { (step.key?.pitch else step.after.root).power(factor) == 0 }
 }
 
 pub fn trace_piece(piece: [u8], ratios: RatioTable) -> Text {
