@@ -17,7 +17,8 @@ None.
    gave, at the first key line or a later piano line, changed by my key lines and the moves listed
    since, however long the piece.
 8. In a key, every chord's root is exactly my table's interval above the keynote shown on its row.
-9. The pitch that the piano gives is exactly the piano's, however far the choir had drifted.
+9. At the first chord after a piano line, the keynote, or with no key the root, is exactly the
+   piano's, however far the choir had drifted.
 10. Piano lines are optional: nothing about them changes the report of a piece that has none.
 
 ## Other rules
@@ -61,6 +62,8 @@ None.
   `piano: C E G` is sung and `bar 9: piano` isn't a piano line.
 - A piano line may come before the first key line, but doesn't let that come after a chord. Two in a
   row are as good as one, and one after the last chord changes nothing in the report.
+- A key line between a piano line and the next chord needs whatever interval it would need above
+  that piano line, though the piano then replaces its pitch.
 - For a `~` in the first chord after a piano line, I'm told to remove the `~` or the piano line,
   even if there's no chord before, or it doesn't have that note.
 - A count of chords has commas, as in `250,000 chords`, and a line's number doesn't.

@@ -122,8 +122,8 @@ The last root, C, is 21.51 cents flat of piano tuning.
 - In a key, the keynote goes back to the piano's pitch, and the next root is pure above it. Going
   back isn't a move. The list of moves and its total still cover the whole piece.
 - Either way, that chord is tuned from "the piano", and slips start afresh.
-- Piano lines and key lines apply in turn. `key G`, then `piano`, gives the piano's G. The other
-  order gives a G that's pure above the piano's old keynote.
+- A piano line acts as though it stood directly above the next chord, after any key lines between
+  them. So `key G` and `piano`, in either order, give the piano's G.
 - A piano line may come anywhere. Two in a row are as good as one, and one after the last chord
   changes nothing.
 
@@ -148,8 +148,9 @@ command line or a file that can't be read, and 3 if the report couldn't be writt
 - **A held note keeps exactly the same pitch.** The first one on the line fixes the root, and each
   note that isn't held is exactly your table's interval above that root.
 - **With no key, only held notes and piano lines change the drift.** The first root is the piano's.
-- **The piano gives exactly its own pitch,** however far the choir had drifted. It gives it to the
-  keynote, or with no key, to the next root. That chord holds no note and lists no move.
+- **The piano gives exactly its own pitch,** however far the choir had drifted. At the first chord
+  after a piano line, that's the pitch of the keynote, or with no key of the root, whatever key
+  lines come between. That chord holds no note and lists no move.
 - **In a key, each root is exactly your table's interval above the keynote on its row.** That
   keynote is the note on the latest key line.
 - **Only the listed held notes move the key.** The keynote's pitch is exactly the one that the piano

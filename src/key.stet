@@ -3,7 +3,7 @@ import unicode
 import ./factors { Factor }
 import ./notation { Interval, Note }
 import ./offset { Offset }
-import ./piano { is_piano_line }
+import ./piano { is_piano_line, takes_piano_pitch }
 import ./ratios { RatioTable }
 import ./source { Line }
 
@@ -56,12 +56,12 @@ pub spec fn change_of_key(earlier: [Line], line: Line) -> Interval? {
   if from.key() == to.key() { none } else { Interval.between(from, to) }
 }
 
-// How far the key lines since the latest piano line take the keynote, in powers of `factor`.
+// How far the key lines have taken the keynote since the piano last gave it, in powers of `factor`.
 pub spec fn changed_by(lines: [Line], ratios: RatioTable, factor: Factor) -> Int {
   last = lines.last() else return 0
   earlier = lines[..lines.size - 1]
   if not is_key_line(last) {
-    if is_piano_line(last) { 0 } else { changed_by(earlier, ratios, factor) }
+    if takes_piano_pitch(lines) { 0 } else { changed_by(earlier, ratios, factor) }
   } else if change_of_key(earlier, last) is some(interval)
       and ratios.offset_of(interval) is some(pure) {
     changed_by(earlier, ratios, factor) + pure.power(factor)

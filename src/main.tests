@@ -409,7 +409,7 @@ test "in a key, the keynote goes back to the piano, and that isn't a move" with 
   })
 }
 
-test "piano lines and key lines apply in turn" with scenarios {
+test "a piano line acts after any key lines above the next chord" with scenarios {
   with_tool(() => {
     piece = """
       key C
@@ -433,11 +433,11 @@ test "piano lines and key lines apply in turn" with scenarios {
          4         D     -17.60        C       -21.51  held F
          7         G       0.00        G         0.00  the piano
          8         E     -15.64        G         0.00  held G
-        11         D      +1.96        D        +1.96  the piano
-        12         G       0.00        D        +1.96  held D
+        11         D       0.00        D         0.00  the piano
+        12         G      -1.96        D         0.00  held D
 
-      The last root, G, is exactly at piano tuning.
-      The key, D, is 1.96 cents sharp of piano tuning.
+      The last root, G, is 1.96 cents flat of piano tuning.
+      The key, D, is exactly at piano tuning.
 
       Held notes move the key in 1 chord, by -21.51 cents in all:
       line 4: held F lowers the key by 21.51 cents (81/80).
@@ -563,6 +563,7 @@ test "a piano line isn't a chord, and excuses no other mistake" with scenarios {
       ("piano\n// no chords yet\n", " there are no chords"),
       ("C E G\npiano\nG B D\n~C E G", "4: C is held, but the chord before doesn't have it"),
       ("C E G\npiano\nkey G\nG B D", "3: the first key line has to come before the first chord"),
+      ("key C\npiano\nkey D#\nD# A#", "3: the table has no ratio for A2, from the key C up to D#"),
       ("key C\nC\npiano\nD#", "4: the table has no ratio for A2, from the key C up to D#"),
     )
 

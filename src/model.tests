@@ -329,28 +329,21 @@ pub fn report(table: Map<Int, ModelRatio>, chords: [Written]) -> Text {
   var root = sound(1, 1, 0), sounding = Map<Int, Sound>(), roots = Map<Int, Sound>()
   for index, chord in chords {
     for written in chord.cues {
-      match written.cue {
-        :key(new) => {
-          if keynote is some(note) and (new - note) % 12 != 0 {
-            key = key.times(table[new - note].sound()).in_first_octave()
-          }
-
-          keynote = new
-        }
-        :piano => {
-          key = sound(1, 1, 0)
-          roots.clear()
-        }
+      :key(new) = written.cue else continue
+      if keynote is some(note) and (new - note) % 12 != 0 {
+        key = key.times(table[new - note].sound()).in_first_octave()
       }
+
+      keynote = new
+    }
+
+    if chord.is_after_piano() {
+      key = sound(1, 1, 0)
+      root = sound(1, 1, 0)
+      roots.clear()
     }
 
     root_note = chord.words[0].note
-    given: Sound? = match keynote {
-      _ if not chord.is_after_piano() => none
-      some(note) => key.times(table[root_note - note].sound()).in_first_octave()
-      none => sound(1, 1, 0)
-    }
-
     var held = List<Int>()
     for word in chord.words {
       if word.holds { held.push_unique(word.note) }
@@ -374,13 +367,12 @@ pub fn report(table: Map<Int, ModelRatio>, chords: [Written]) -> Text {
 
         key = moved
       }
-    } else if given is some(pitch) {
-      root = pitch
-      source = "the piano"
     } else if keynote is some(note) {
       root = key.times(table[root_note - note].sound()).in_first_octave()
       source = "the key"
     }
+
+    if chord.is_after_piano() { source = "the piano" }
 
     for at, (second_name, second) in demands {
       for (first_name, first) in demands[..at] {

@@ -40,7 +40,7 @@ data Move { line: Int, note: Note, shift: Offset }
 type Trace {
   tuning: Tuning,
   key: Key? = none,       // as it now stands
-  last_key: Key? = none,  // as the last chord left it, before any later key or piano lines
+  last_key: Key? = none,  // as the last chord left it, before any later key lines
   last_root: Note? = none,
   is_after_piano: Bool = false,  // whether a piano line has come since the last chord
   latest_drifts: Map<PianoKey, Offset> = Map(),  // of each root since the latest piano line
@@ -191,8 +191,7 @@ spec fn Step.keeps_to_key(self, ratios: RatioTable) -> Bool {
 spec fn is_key_after(key: Key?, lines: [Line], steps: [Step], ratios: RatioTable) -> Bool {
   key?.note == keynote_after(lines) and every factor: Factor {
     (key?.pitch.power(factor) else 0)
-      == changed_by(lines, ratios, factor)
-        + (if ends_after_piano(lines) { 0 } else { moved_since_piano(steps, factor) })
+      == changed_by(lines, ratios, factor) + moved_since_piano(steps, factor)
   }
 }
 
@@ -333,7 +332,7 @@ fn Trace.change_key(edit self, line: Line, ratios: RatioTable) {
   @key = key
 }
 
-// The last chord's notes stay as they were sung, since they may end the piece.
+// The pitch isn't given until the next chord, since key lines may come first, or no chord at all.
 fn Trace.hear_piano(edit self, line: Line) {
   claim succeeds == (line.text == "piano")
   claim if succeeds { @has_heard_piano(old self) }
@@ -343,7 +342,6 @@ fn Trace.hear_piano(edit self, line: Line) {
     fail line.mistake("expected piano alone on its line, in lower case")
   }
 
-  if edit @key is some(key) { key.pitch = Offset.zero() }
   @latest_drifts.clear()
   @is_after_piano = true
 }
@@ -357,6 +355,8 @@ fn Trace.sing(edit self, line: Line, chord: Chord, ratios: RatioTable) {
   if @is_after_piano and chord.first_held() is not none {
     fail line.mistake("a note can't be held across a piano line, so remove the ~ or the piano line")
   }
+
+  if @is_after_piano and edit @key is some(key) { key.pitch = Offset.zero() }
 
   // With nothing held, the root is pure above the keynote. With no key, it's the piano's after a
   // piano line, and otherwise the drift stays as it was.

@@ -67,8 +67,7 @@ spec fn Trace.has_heard_piano(self, before: Trace) -> Bool {
   identical(@steps, before.steps)
     and identical(@tuning, before.tuning)
     and @is_after_piano
-    and @key?.note == before.key?.note
-    and every factor: Factor { (@key?.pitch.power(factor) else 0) == 0 }
+    and identical(@key, before.key)
 }
 
 // The prover can do without this, but it shows a reader the third way that the loop goes on.
@@ -110,16 +109,17 @@ spec fn Trace.has_sung(self, before: Trace, line: Line, chord: Chord, ratios: Ra
     and every part in chord.parts { step.after.pitches.has(part.note.key()) }
 }
 
-// The root would be pure above the key `before`, and the key moves just as far as the root does.
+// The root is pure above the key. That's the key `before`, or the piano's, moved as far as the
+// root.
 spec fn Step.follows_key(self, before: Key?, ratios: RatioTable) -> Bool {
   from = before else return @key is none and @move is none
-  from.is_pure(@chord.root, @free_root, ratios)
-    and @key is some(to)
+  @key is some(to)
+    and to.is_pure(@chord.root, @after.root, ratios)
     and to.note == from.note
     and (@move is none)
       == (every factor: Factor { @after.root.power(factor) == @free_root.power(factor) })
     and every factor: Factor {
-      to.pitch.power(factor) - from.pitch.power(factor)
+      to.pitch.power(factor) - (if @is_after_piano { 0 } else { from.pitch.power(factor) })
         == @after.root.power(factor) - @free_root.power(factor)
     }
 }
