@@ -264,6 +264,102 @@ test "a keynote that's spelled anew keeps its pitch" with scenarios {
   })
 }
 
+test "a key that comes back has its pitch again" with scenarios {
+  with_tool(() => {
+    piece = """
+      key C
+      C E G
+      key D minor
+      D F A
+      key C
+      C E G
+      key D minor
+      D F A
+      key C
+      G B ~D
+      """
+
+    expect run_command("just -", input: piece) == printed("""
+      line  label  root  drift  slip  key  key drift  tuned from
+         2         C      0.00        C         0.00  the key
+         4         D     +3.91        D        +3.91  the key
+         6         C      0.00  0.00  C         0.00  the key
+         8         D     +3.91  0.00  D        +3.91  the key
+        10         G     +1.96        C         0.00  held D
+
+      The last root, G, is 1.96 cents sharp of piano tuning.
+      The key, C, is exactly at piano tuning.
+
+      No held note moves the key.
+      """)
+  })
+}
+
+test "a key that comes back, however it's spelled, has moved only as listed" with scenarios {
+  with_tool(() => {
+    piece = """
+      key Db
+      Db F Ab
+      key Eb
+      Eb G Bb
+      Ab C ~Eb
+      F ~Ab ~C
+      key C#
+      C# E# G#
+      """
+
+    expect run_command("just -", input: piece) == printed("""
+      line  label  root   drift    slip  key  key drift  tuned from
+         2         Db      0.00          Db        0.00  the key
+         4         Eb     +3.91          Eb       +3.91  the key
+         5         Ab     +1.96          Eb       +3.91  held Eb
+         6         F     -13.69          Eb      -17.60  held Ab
+         8         C#    -21.51  -21.51  C#      -21.51  the key
+
+      The last root, C#, is 21.51 cents flat of piano tuning.
+      The key, C#, is 21.51 cents flat of piano tuning.
+
+      Held notes move the key in 1 chord, by -21.51 cents in all:
+      line 6: held Ab lowers the key by 21.51 cents (81/80).
+      """)
+  })
+}
+
+test "a key comes back to the pitch that the piano gave it" with scenarios {
+  with_tool(() => {
+    piece = """
+      key C
+      C E G
+      key D minor
+      D F A
+      key A minor
+      A C E
+      piano
+      key F
+      F A C
+      key D minor
+      D F A
+      key F
+      F ~A C
+      """
+
+    expect run_command("just -", input: piece) == printed("""
+      line  label  root   drift  slip  key  key drift  tuned from
+         2         C       0.00        C         0.00  the key
+         4         D      +3.91        D        +3.91  the key
+         6         A      +5.87        A        +5.87  the key
+         9         F       0.00        F         0.00  the piano
+        11         D     -15.64        D       -15.64  the key
+        13         F       0.00  0.00  F         0.00  held A
+
+      The last root, F, is exactly at piano tuning.
+      The key, F, is exactly at piano tuning.
+
+      No held note moves the key.
+      """)
+  })
+}
+
 test "a note that's held across a key line can move the new key" with scenarios {
   with_tool(() => {
     piece = """
