@@ -65,7 +65,10 @@ type Trace {
   // Whatever came before a piano line, no drift outlives it, and no lost pitch counts again.
   claim every step in @steps { step.heeds_piano() }
 
-  // Each has its own row, which is flagged exactly when that step found a conflict.
+  // Changing key and coming back neither gains nor loses pitch.
+  claim keys_come_back(@steps)
+
+  // Each step has its own row, which is flagged exactly when that step found a conflict.
   claim @rows.size == @steps.size + 1
     and every at, step in @steps { step.is_shown_by(@rows[at + 1]) }
   claim @flagged_chords == @steps.count(step => not step.conflicts.is_empty())
@@ -107,6 +110,29 @@ spec fn moves_in(steps: [Step]) -> [Move] {
 spec fn moved_since_piano(steps: [Step], factor: Factor) -> Int {
   last = steps.last() else return 0
   earlier = if last.is_after_piano { 0 } else { moved_since_piano(steps[..steps.size - 1], factor) }
+  earlier + (last.move?.shift.power(factor) else 0)
+}
+
+// Until the piano gives the pitch again, a key differs from its earlier pitch by exactly the moves
+// in between.
+spec fn keys_come_back(steps: [Step]) -> Bool {
+  last = steps.last() else return true
+  earlier = steps[..steps.size - 1]
+  keys_come_back(earlier) and every factor: Factor {
+    if not last.is_after_piano
+        and last.key is some(key)
+        and pitch_with_moves(earlier, key.note.key(), factor) is some(power) {
+      key.pitch.power(factor) == power + (last.move?.shift.power(factor) else 0)
+    }
+  }
+}
+
+// The pitch of this keynote at its latest chord since the piano, changed by the moves after that.
+spec fn pitch_with_moves(steps: [Step], keynote: PianoKey, factor: Factor) -> Int? {
+  last = try steps.last()
+  if last.key is some(key) and key.note.key() == keynote { return key.pitch.power(factor) }
+  if last.is_after_piano { return none }
+  earlier = try pitch_with_moves(steps[..steps.size - 1], keynote, factor)
   earlier + (last.move?.shift.power(factor) else 0)
 }
 
