@@ -20,6 +20,8 @@ None.
 9. At the first chord after a piano line, the keynote, or with no key the root, is exactly the
    piano's, however far the choir had drifted.
 10. Piano lines are optional: nothing about them changes the report of a piece that has none.
+11. Until the piano gives the pitch again, a key that comes back differs from its earlier pitch by
+    exactly the moves listed in between.
 
 ## Other rules
 - The first mistake stops the run, and no report is printed. That's the one on the earliest line,
@@ -51,7 +53,7 @@ None.
   a key line.
 - A first key line that comes after a chord is a mistake. So is a root, held or not, or a new
   keynote, whose interval above the keynote isn't in the table.
-- A new keynote on the old one's piano key keeps its pitch, even if the table has that interval. A
+- A key line that returns to a keynote takes its pitch, even if the table has that interval. A
   root always goes by its spelling, so a chord on Eb in the key of D# needs `d2`.
 - Key lines after the last chord are checked for mistakes, and change nothing in the report.
 - Every move of the key is listed, however slight, and "lowers" or "raises" is its exact direction.

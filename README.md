@@ -70,11 +70,14 @@ notes can be held across it.
 - A chord with nothing held is tuned from "the key". Its root is pure above the keynote.
 - A chord with held notes is tuned as above. The keynote then moves to wherever makes that root pure
   above it. In a conflict, that's the root that the first held note demands, which the row shows.
-- A later key line tunes the new keynote pure above the old one, as it then stands. If both are one
-  piano key, such as D# and Eb, the pitch stays. A change of key isn't a move.
+- A key line that returns to the piano key of an earlier keynote, however it's spelled, takes that
+  keynote's pitch again, changed only by the moves listed since. So from D# to Eb, the pitch stays.
+  The keynotes that count are the one that the piano last gave and all those after it, even one that
+  had no chord.
+- Any other new keynote is pure above the old one, as it then stands. A change of key isn't a move.
 
 So your table also needs the interval, as spelled, from the keynote up to each root, held or not,
-and up to each new keynote on another piano key. With examples/in_key.chords, the report is:
+and up to each new keynote that isn't a return. With examples/in_key.chords, the report is:
 
 ```
 line  label  root   drift  slip  key  key drift  tuned from
@@ -155,6 +158,8 @@ command line or a file that can't be read, and 3 if the report couldn't be writt
   keynote is the note on the latest key line.
 - **Only the listed held notes move the key.** The keynote's pitch is exactly the one that the piano
   last gave, changed by your key lines and the moves since.
+- **A key that comes back differs from its earlier pitch by exactly the moves in between,** until
+  the piano gives the pitch again. Coming back needs no interval from your table.
 - **Every move is found, however slight,** with its line, its held note and its exact size. A move
   is a chord whose root isn't pure above the keynote as it stood. The total is their exact sum.
 - **Rounding never builds up.** Pitches are kept and compared exactly, so two that are equal are

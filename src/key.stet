@@ -1,7 +1,7 @@
 // Key lines, such as `key F# minor`, and the keynote that the choir tunes its roots from.
 import unicode
 import ./factors { Factor }
-import ./notation { Interval, Note }
+import ./notation { Interval, Note, PianoKey }
 import ./offset { Offset }
 import ./piano { is_piano_line, takes_piano_pitch }
 import ./ratios { RatioTable }
@@ -9,6 +9,26 @@ import ./source { Line }
 
 // `pitch` is how far the keynote is from the piano.
 pub data Key { note: Note, pitch: Offset }
+
+// The keynote that the piano last gave and all those after it, which a key line can return to. A
+// move takes them all equally far, so each one's pitch is its entry in `unmoved` plus `moved`.
+pub type Keynotes { unmoved: Map<PianoKey, Offset>, moved: Offset }
+
+pub fn Keynotes.new() -> Keynotes { Keynotes { unmoved: Map(), moved: Offset.zero() } }
+
+pub fn Keynotes.add(edit self, key: Key) { @unmoved[key.note.key()] = key.pitch.minus(@moved) }
+
+pub fn Keynotes.move_by(edit self, shift: Offset) { @moved = @moved.plus(shift) }
+
+fn Keynotes.pitch_of(self, note: Note) -> Offset? { @unmoved.get(note.key())?.plus(@moved) }
+
+// The power of `factor` in a keynote's pitch, or none if it isn't one of these.
+pub spec fn Keynotes.power(self, keynote: PianoKey, factor: Factor) -> Int? {
+  unmoved = try @unmoved.get(keynote)
+  unmoved.power(factor) + @moved.power(factor)
+}
+
+pub spec fn Keynotes.has(self, keynote: PianoKey) -> Bool { @unmoved.has(keynote) }
 
 // Whether the line is meant as a key line, even if it's miswritten.
 pub fn is_key_line(line: Line) -> Bool { line.is_meant_as("key") }
@@ -22,12 +42,12 @@ pub fn keynote_on(line: Line) -> Note? {
 }
 
 // The key that a key line sets. `before` is the key as it stands, or none for the first key line.
-pub fn Key.set_by(line: Line, before: Key?, ratios: RatioTable) -> Key {
+pub fn Key.set_by(line: Line, before: Key?, keynotes: Keynotes, ratios: RatioTable) -> Key {
   note = keynote_on(line)
     else fail line.mistake("expected key and one note with no ~, such as key G or key F# minor")
 
   some(key) = before else return Key { note, pitch: Offset.zero() }
-  if note.key() == key.note.key() { return Key { note, pitch: key.pitch } }
+  if keynotes.pitch_of(note) is some(pitch) { return Key { note, pitch } }
   Key { note, pitch: key.pure_pitch(line, note, ratios) }
 }
 
@@ -49,24 +69,40 @@ pub spec fn keynote_after(lines: [Line]) -> Note? {
   if is_key_line(last) { keynote_on(last) } else { keynote_after(lines[..lines.size - 1]) }
 }
 
-// The interval that a key line needs after these lines. The first needs none, and nor does one that
-// stays on the same piano key.
-pub spec fn change_of_key(earlier: [Line], line: Line) -> Interval? {
-  (from, to) = (try keynote_after(earlier), try keynote_on(line))
-  if from.key() == to.key() { none } else { Interval.between(from, to) }
+// Whether this is the keynote that the piano last gave, or one of those after it.
+pub spec fn can_return_to(keynote: PianoKey, lines: [Line]) -> Bool {
+  if lines.is_empty() { return false }
+  keynote_after(lines)?.key() == keynote
+    or (not takes_piano_pitch(lines) and can_return_to(keynote, lines[..lines.size - 1]))
 }
 
-// How far the key lines have taken the keynote since the piano last gave it, in powers of `factor`.
-pub spec fn changed_by(lines: [Line], ratios: RatioTable, factor: Factor) -> Int {
+// The interval that a key line needs after these lines. The first needs none, and nor does one that
+// returns to a keynote.
+pub spec fn change_of_key(earlier: [Line], line: Line) -> Interval? {
+  (from, to) = (try keynote_after(earlier), try keynote_on(line))
+  if can_return_to(to.key(), earlier) { none } else { Interval.between(from, to) }
+}
+
+// How far the key lines put a keynote from the piano when they first reached it, since the piano
+// last gave the pitch. That's in powers of `factor`, and leaves out the moves.
+pub spec fn changed_by(
+  lines: [Line],
+  keynote: PianoKey,
+  ratios: RatioTable,
+  factor: Factor,
+) -> Int {
   last = lines.last() else return 0
   earlier = lines[..lines.size - 1]
-  if not is_key_line(last) {
-    if takes_piano_pitch(lines) { 0 } else { changed_by(earlier, ratios, factor) }
-  } else if change_of_key(earlier, last) is some(interval)
+  if takes_piano_pitch(lines) {
+    0
+  } else if is_key_line(last)
+      and keynote_on(last)?.key() == keynote
+      and keynote_after(earlier) is some(from)
+      and change_of_key(earlier, last) is some(interval)
       and ratios.offset_of(interval) is some(pure) {
-    changed_by(earlier, ratios, factor) + pure.power(factor)
+    changed_by(earlier, from.key(), ratios, factor) + pure.power(factor)
   } else {
-    changed_by(earlier, ratios, factor)
+    changed_by(earlier, keynote, ratios, factor)
   }
 }
 

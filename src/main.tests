@@ -360,6 +360,23 @@ test "a key comes back to the pitch that the piano gave it" with scenarios {
   })
 }
 
+test "the keynotes that count are the piano's last and those after it" with scenarios {
+  with_tool(() => {
+    (piece, ending) = each(
+      ("key C\nkey D\nkey C\nC E G", "C, is exactly at"),
+      ("key C\nkey D\nkey A\nkey C\nkey A\nA C E", "A, is 5.87 cents sharp of"),
+      ("key C\nC E G\nkey D\npiano\nD F A\nkey C\nC E G", "C, is 17.60 cents sharp of"),
+      ("piano\nkey C\nkey D\nD F A\nkey C\nC E G", "C, is 17.60 cents sharp of"),
+
+      // The table has no d4, from G# up to C, and the piano hasn't yet given the pitch.
+      ("key C\nkey G#\nG# D#\npiano\nkey C\nC E G", "C, is exactly at"),
+      ("key C\nkey G#\nG# D#\npiano\nkey C", "G#, is 27.37 cents flat of"),
+    )
+
+    expect run_command("just -", input: piece).stdout.contains("The key, {ending} piano tuning.")
+  })
+}
+
 test "a note that's held across a key line can move the new key" with scenarios {
   with_tool(() => {
     piece = """

@@ -325,13 +325,18 @@ pub fn report(table: Map<Int, ModelRatio>, chords: [Written]) -> Text {
     ["line", "label", "root", "drift", "slip", "key", "key drift", "tuned from", ""],
   ]
   var keynote: Int? = none, key = sound(1, 1, 0), moves = List<Text>(), total = sound(1, 1, 0)
+  var left = Map<Int, (Sound, Sound)>()  // each key's pitch as it was left, and the total by then
   var conflicts = "", flagged = 0
   var root = sound(1, 1, 0), sounding = Map<Int, Sound>(), roots = Map<Int, Sound>()
   for index, chord in chords {
     for written in chord.cues {
       :key(new) = written.cue else continue
-      if keynote is some(note) and (new - note) % 12 != 0 {
-        key = key.times(table[new - note].sound()).in_first_octave()
+      if keynote is some(note) {
+        left[note % 12] = (key, total)
+        key = match left.get(new % 12) {
+          some((pitch, total_then)) => pitch.times(total).over(total_then)
+          none => key.times(table[new - note].sound()).in_first_octave()
+        }
       }
 
       keynote = new
@@ -340,6 +345,7 @@ pub fn report(table: Map<Int, ModelRatio>, chords: [Written]) -> Text {
     if chord.is_after_piano() {
       key = sound(1, 1, 0)
       root = sound(1, 1, 0)
+      left.clear()
       roots.clear()
     }
 
@@ -561,16 +567,19 @@ pub data Need { line: Int, base: Text, from: Int, fifths: Int }
 
 // Every interval that the piece needs, in order.
 pub fn needs(chords: [Written]) -> List<Need> {
-  var all = List<Need>(), keynote: Int? = none
+  var all = List<Need>(), keynote: Int? = none, visited = List<Int>()
   for chord in chords {
     for written in chord.cues {
       :key(note) = written.cue else continue
-      if keynote is some(from) and (note - from) % 12 != 0 {
+      if keynote is some(from) and not visited.has(note % 12) {
         all.push(Need { line: written.line, base: "key", from, fifths: note - from })
       }
 
       keynote = note
+      visited.push(note % 12)
     }
+
+    if chord.is_after_piano() and keynote is some(note) { visited = [note % 12] }
 
     (line, root) = (chord.line, chord.words[0].note)
     for word in chord.words {

@@ -9,8 +9,8 @@ import ./conflicts {
 }
 import ./factors { Factor }
 import ./key {
-  Key, change_of_key, keynote_on, changed_by, has_chord, is_key_line, is_wrong_key_line,
-  keynote_after,
+  Key, Keynotes, can_return_to, change_of_key, keynote_on, changed_by, has_chord, is_key_line,
+  is_wrong_key_line, keynote_after,
 }
 import ./notation { Interval, Note, PianoKey }
 import ./offset { Offset, same_exactly_when_equal }
@@ -41,6 +41,7 @@ type Trace {
   tuning: Tuning,
   key: Key? = none,       // as it now stands
   last_key: Key? = none,  // as the last chord left it, before any later key lines
+  keynotes: Keynotes,
   last_root: Note? = none,
   is_after_piano: Bool = false,  // whether a piano line has come since the last chord
   latest_drifts: Map<PianoKey, Offset> = Map(),  // of each root since the latest piano line
@@ -67,6 +68,7 @@ type Trace {
 
   // Changing key and coming back neither gains nor loses pitch.
   claim keys_come_back(@steps)
+  claim @remembers_keys()
 
   // Each step has its own row, which is flagged exactly when that step found a conflict.
   claim @rows.size == @steps.size + 1
@@ -215,9 +217,10 @@ spec fn Step.keeps_to_key(self, ratios: RatioTable) -> Bool {
 // The keynote is exactly the one that the piano last gave, changed by the key lines and moves
 // since.
 spec fn is_key_after(key: Key?, lines: [Line], steps: [Step], ratios: RatioTable) -> Bool {
-  key?.note == keynote_after(lines) and every factor: Factor {
-    (key?.pitch.power(factor) else 0)
-      == changed_by(lines, ratios, factor) + moved_since_piano(steps, factor)
+  Key { note, pitch } = key else return keynote_after(lines) is none
+  keynote_after(lines) == note and every factor: Factor {
+    pitch.power(factor)
+      == changed_by(lines, note.key(), ratios, factor) + moved_since_piano(steps, factor)
   }
 }
 
@@ -257,7 +260,12 @@ fn Trace.of(source: Source, ratios: RatioTable) -> Trace {
     source.unreadable == mistake or has_mistake_on(mistake.line, source.lines, ratios)
   }
 
-  var trace = Trace { tuning: Tuning.start(), rows: [headings(is_in_key: false)] }
+  var trace = Trace {
+    tuning: Tuning.start(),
+    keynotes: Keynotes.new(),
+    rows: [headings(is_in_key: false)],
+  }
+
   for at, line in source.lines {
     invariant trace.has_followed(source.lines[..at], ratios)
 
@@ -346,7 +354,7 @@ fn Trace.change_key(edit self, line: Line, ratios: RatioTable) {
   claim if succeeds { @has_changed_key(old self, line, ratios) }
   claim if fails Mistake(mistake) { mistake.line == line.number }
 
-  key = Key.set_by(line, @key, ratios)
+  key = Key.set_by(line, @key, @keynotes, ratios)
   if @key is none {
     if @last_root is not none {
       fail line.mistake("the first key line has to come before the first chord")
@@ -355,6 +363,7 @@ fn Trace.change_key(edit self, line: Line, ratios: RatioTable) {
     @rows[0] = headings(is_in_key: true)
   }
 
+  @keynotes.add(key)
   @key = key
 }
 
@@ -382,7 +391,11 @@ fn Trace.sing(edit self, line: Line, chord: Chord, ratios: RatioTable) {
     fail line.mistake("a note can't be held across a piano line, so remove the ~ or the piano line")
   }
 
-  if @is_after_piano and edit @key is some(key) { key.pitch = Offset.zero() }
+  if @is_after_piano and edit @key is some(key) {
+    key.pitch = Offset.zero()
+    @keynotes = Keynotes.new()
+    @keynotes.add(key)
+  }
 
   // With nothing held, the root is pure above the keynote. With no key, it's the piano's after a
   // piano line, and otherwise the drift stays as it was.
@@ -405,6 +418,7 @@ fn Trace.sing(edit self, line: Line, chord: Chord, ratios: RatioTable) {
   slip = @slip(chord.root, tuning.root)
   if edit @key is some(key) and move is some(found) {
     key.pitch = key.pitch.plus(found.shift)
+    @keynotes.move_by(found.shift)
     @moves.push(found)
   }
 

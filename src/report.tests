@@ -99,6 +99,17 @@ test "a missing interval is never worked out from the others" (
   expect outcome(table_file(table), piece_file(chords)) == expected
 }
 
+test "a piece needs no other intervals, so coming back to a key needs none" (
+  bends: [Bend; 69],
+  piece: ModelPiece,
+) {
+  var table = model.ratio_table(bends)
+  chords = model.write_out(piece, each(Cues.all))
+  needs = model.needs(chords)
+  table.retain((fifths, _) => needs.any(need => need.fifths == fifths))
+  expect outcome(table_file(table), piece_file(chords)) == model.report(table, chords)
+}
+
 test "every kind of space that doesn't break the line is as good as a plain one" (
   bends: [Bend; 69],
   piece: ModelPiece,

@@ -6,6 +6,7 @@ spec fn Trace.has_followed(self, lines: [Line], ratios: RatioTable) -> Bool {
   opaque
   are_sung(lines, @steps, ratios)
     and is_key_after(@key, lines, @steps, ratios)
+    and are_keynotes_after(@keynotes, lines, @steps, ratios)
     and @steps.is_empty() != has_chord(lines)
     and @is_after_piano == ends_after_piano(lines)
     and @is_over(ratios.factors)
@@ -14,8 +15,40 @@ spec fn Trace.has_followed(self, lines: [Line], ratios: RatioTable) -> Bool {
     }
 }
 
+// The keynotes are those that a key line can return to, each at the pitch that it would then have.
+spec fn are_keynotes_after(
+  keynotes: Keynotes,
+  lines: [Line],
+  steps: [Step],
+  ratios: RatioTable,
+) -> Bool {
+  every keynote: PianoKey {
+    keynotes.has(keynote) == can_return_to(keynote, lines)
+      and (keynote_after(lines) is not none or not keynotes.has(keynote))
+      and every factor: Factor {
+        power = changed_by(lines, keynote, ratios, factor) + moved_since_piano(steps, factor)
+        (if keynotes.has(keynote) { keynotes.power(keynote, factor) == power })
+          and (power == 0 or (ratios.factors.has(factor) and keynote_after(lines) is not none))
+      }
+  }
+}
+
 spec fn Trace.is_over(self, factors: [Factor]) -> Bool {
   @tuning.is_over(factors) and if @key is some(key) { key.pitch.is_over(factors) } else { true }
+}
+
+// The keynotes have the key as it stands, and each one that has been sung since the latest piano
+// line, changed by the moves after it.
+spec fn Trace.remembers_keys(self) -> Bool {
+  key = @key else return every step in @steps { step.key is none }
+  (every factor: Factor {
+    @keynotes.power(key.note.key(), factor) == key.pitch.power(factor)
+  })
+    and every keynote: PianoKey, factor: Factor {
+      if not @is_after_piano and pitch_with_moves(@steps, keynote, factor) is some(power) {
+        @keynotes.power(keynote, factor) == power
+      }
+    }
 }
 
 // Key lines.
@@ -23,7 +56,7 @@ spec fn Trace.is_over(self, factors: [Factor]) -> Bool {
 spec fn Trace.can_change_key(self, line: Line, ratios: RatioTable) -> Bool {
   note = keynote_on(line) else return false
   key = @key else return @steps.is_empty()
-  key.note.key() == note.key() or ratios.offset_of(Interval.between(key.note, note)) is not none
+  @keynotes.has(note.key()) or ratios.offset_of(Interval.between(key.note, note)) is not none
 }
 
 spec fn Trace.has_changed_key(self, before: Trace, line: Line, ratios: RatioTable) -> Bool {
@@ -32,8 +65,21 @@ spec fn Trace.has_changed_key(self, before: Trace, line: Line, ratios: RatioTabl
     and @is_after_piano == before.is_after_piano
     and @key is some(to)
     and keynote_on(line) == to.note
+    and (every keynote: PianoKey {
+      @keynotes.has(keynote) == (keynote == to.note.key() or before.keynotes.has(keynote))
+        and every factor: Factor {
+          @keynotes.power(keynote, factor)
+            == if keynote == to.note.key() {
+              to.pitch.power(factor)
+            } else {
+              before.keynotes.power(keynote, factor)
+            }
+        }
+    })
     and match before.key {
-      some(from) if from.note.key() == to.note.key() => identical(to.pitch, from.pitch)
+      some(_) if before.keynotes.has(to.note.key()) => every factor: Factor {
+        before.keynotes.power(to.note.key(), factor) == to.pitch.power(factor)
+      }
       some(from) => from.is_pure(to.note, to.pitch, ratios)
       none => every factor: Factor { to.pitch.power(factor) == 0 }
     }
@@ -68,6 +114,7 @@ spec fn Trace.has_heard_piano(self, before: Trace) -> Bool {
     and identical(@tuning, before.tuning)
     and @is_after_piano
     and identical(@key, before.key)
+    and identical(@keynotes, before.keynotes)
 }
 
 // The prover can do without this, but it shows a reader the third way that the loop goes on.
@@ -103,6 +150,7 @@ spec fn Trace.has_sung(self, before: Trace, line: Line, chord: Chord, ratios: Ra
     and identical(step.before, before.tuning)
     and identical(step.key, @key)
     and step.follows_key(before.key, ratios)
+    and step.carries(before.keynotes, @keynotes)
     and step.after.is_over(ratios.factors)
     and step.free_root.is_over(ratios.factors)
     and are_true_to_pitch(step.conflicts, step.before, step.chord, ratios.factors)
@@ -124,6 +172,22 @@ spec fn Step.follows_key(self, before: Key?, ratios: RatioTable) -> Bool {
     }
 }
 
+// The step's move takes every keynote with it. After a piano line, only the step's own is left.
+spec fn Step.carries(self, before: Keynotes, after: Keynotes) -> Bool {
+  every keynote: PianoKey {
+    if @is_after_piano and @key is some(key) {
+      after.has(keynote) == (keynote == key.note.key())
+        and every factor: Factor { (after.power(keynote, factor) else 0) == 0 }
+    } else {
+      after.has(keynote) == before.has(keynote) and every factor: Factor {
+        if before.power(keynote, factor) is some(power) {
+          after.power(keynote, factor) == power + (@move?.shift.power(factor) else 0)
+        }
+      }
+    }
+  }
+}
+
 proof fn chord_is_followed(
   before: Trace,
   after: Trace,
@@ -140,6 +204,7 @@ proof fn chord_is_followed(
   (lines, step) = (earlier + [line], after.steps[before.steps.size])
   step_is_sung(step, before.key, line, ratios)
   key_is_moved(step, before.key, before.steps, earlier, line, ratios)
+  keynotes_are_moved(step, before.keynotes, after.keynotes, before.steps, earlier, line, ratios)
 }
 
 // Comparing the two roots' powers is as good as comparing their pitches.
@@ -169,6 +234,28 @@ proof fn key_is_moved(
   require is_key_after(before, earlier, steps, ratios)
   require step.is_after_piano == ends_after_piano(earlier)
   claim is_key_after(step.key, earlier + [line], steps + [step], ratios)
+}
+
+// It changes every other keynote by as much.
+proof fn keynotes_are_moved(
+  step: Step,
+  before: Keynotes,
+  after: Keynotes,
+  steps: [Step],
+  earlier: [Line],
+  line: Line,
+  ratios: RatioTable,
+) {
+  require step.carries(before, after), step.heeds_piano()
+  require not is_key_line(line), not is_piano_line(line)
+  require are_keynotes_after(before, earlier, steps, ratios)
+  require step.is_after_piano == ends_after_piano(earlier), step.key?.note == keynote_after(earlier)
+  require if step.move is some(move) { step.key is not none and move.shift.is_over(ratios.factors) }
+  claim are_keynotes_after(after, earlier + [line], steps + [step], ratios)
+
+  lines = earlier + [line]
+  prove lines[..lines.size - 1] == earlier
+  prove keynote_after(lines) == keynote_after(earlier)
 }
 
 // Mistakes.
