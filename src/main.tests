@@ -684,6 +684,40 @@ test "a piano line isn't a chord, and excuses no other mistake" with scenarios {
   })
 }
 
+test "just one note with no ~ is a mistake, labeled or not" with scenarios {
+  with_tool(() => {
+    line = each("piano: C", "key change: A", "C", "F# // rehearsal letter")
+    next = each("C E G", "F A ~C")
+    message = "one note with no ~ isn't a chord, and a unison is written twice, as in C C"
+    expect run_command("just -", input: "C E G\nA ~C ~E\n{line}\n{next}\n")
+      == refused(1, "standard input:3: {message}")
+  })
+}
+
+test "a unison and a lone held note are sung" with scenarios {
+  with_tool(() => {
+    piece = """
+      C C
+      ~C E G
+      alto: ~E
+      A C ~E
+      piano
+      G G
+      """
+
+    expect run_command("just -", input: piece) == printed("""
+      line  label  root   drift  slip  tuned from
+         1         C       0.00        the piano
+         2         C       0.00  0.00  held C
+         3  alto   E     -13.69        held E
+         4         A     -15.64        held E
+         6         G       0.00        the piano
+
+      The last root, G, is exactly at piano tuning.
+      """)
+  })
+}
+
 test "a pasted table and piece may have no-break spaces and tabs" with scenarios {
   with_tool(() => {
     scenarios.write_file("pasted", "M3\u{a0}=\u{a0}5/4")
