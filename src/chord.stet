@@ -95,8 +95,10 @@ spec fn holds_first_as_marked(parts: [Part], words: [Str]) -> Bool {
   }
 }
 
-// Every word is a note whose interval is in the table, and no key is spelled in two ways.
+// Every word is a note whose interval is in the table, and no key is spelled in two ways. A note on
+// its own has to be held.
 spec fn is_chord(words: [Str], ratios: RatioTable) -> Bool {
+  if words is [only] and not only.starts_with("~") { return false }
   words.size > 0 and note_in(words[0]) is some(root) and every word in words {
     note_in(word) is some(note)
       and ratios.offset_of(Interval.between(root, note)) is not none
