@@ -48,6 +48,10 @@ the other notes in any order. Notes are written as in `C`, `F#`, `Bb` or `G##`, 
 
 Keep each chord on its own line. Everything before a line's last colon is its label, and isn't sung.
 
+**Just one note with no `~` is a mistake,** with a label or without, so a rehearsal letter,
+`piano: C` and `key change: A` are all refused. Write a unison twice, as in `C C`. A held note, such
+as `~C`, may stand alone.
+
 ## How chords are tuned
 In a piece with no key line:
 - The first root is taken from the piano.

@@ -30,6 +30,12 @@ pub fn Chord.parse(line: Line, ratios: RatioTable) -> Chord {
   written = unicode.words(notes)
   first = written.first() else fail line.mistake("there are no notes after the label")
   root = parse_note(line, first)
+
+  // A rehearsal letter, or a cue such as `piano: C`, would otherwise be sung.
+  if written.size == 1 and not first.starts_with("~") {
+    fail line.mistake("one note with no ~ isn't a chord, and a unison is written twice, as in C C")
+  }
+
   var chord = Chord { label: unicode.words(label).join(" "), root, parts: [] }
   for at, word in written {
     invariant chord.root == root and chord.follows(ratios)
@@ -119,7 +125,7 @@ fn split_label(text: Str) -> (Str, Str) {
   }
 }
 
-// `key: G` would otherwise be sung as a chord of one note.
+// `key: G` is meant as a key line, and gets a message of its own.
 fn is_key_label(label: Str) -> Bool { unicode.trim(label).equals_no_case_ascii("key") }
 
 fn note_in(word: Str) -> Note? { Note.parse(word.trim_prefix("~")) }

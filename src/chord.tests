@@ -9,13 +9,15 @@ fn reading(text: Str) -> Text {
 }
 
 test reading {
-  "C"                 => "[] C: C"
+  "C C"               => "[] C: C"
+  "~C"                => "[] C: ~C"
   "A ~C\t~E"          => "[] A: A ~C ~E"
   "bar 3:2 : ~B♭ D F" => "[bar 3:2] Bb: ~Bb D F"
   "C\u{a0}E"          => "[] C: C E"
   "C G E C"           => "[] C: C G E"
   "C E ~G ~C G ~G"    => "[] C: E ~G ~C"
   "bar 3:"            => "there are no notes after the label"
+  "bar 3: C"          => "one note with no ~ isn't a chord, and a unison is written twice, as in C C"
   "C E Bb"            => "the table has no ratio for m7, from the root C up to Bb"
   "C G# Ab"           => "G# and Ab are one key, so spell them alike"
 }
@@ -27,7 +29,7 @@ test "a chord whose whole label is key is a mistake" {
 
 test "any other label may have that word in it" {
   label = each("key change", "key G", "new key", "keys", "bar 1: key", "key: G", "key:")
-  expect reading("{label}: G") == "[{label}] G: G"
+  expect reading("{label}: G G") == "[{label}] G: G"
 }
 
 test "a word that isn't a note is named" {

@@ -9,7 +9,8 @@ import ./source { Mistake }
 //
 // RATIOS has a line for each interval above a root, such as `M3 = 5/4`. PIECE has a line for each
 // chord, such as `bar 2: A ~C ~E`, where the label is optional, the root comes first, and ~ marks a
-// note that's held from the chord before. In both, // starts a comment.
+// note that's held from the chord before. Just one note with no ~ is a mistake, so write a unison
+// twice, as in `C C`. In both files, // starts a comment.
 //
 // To follow the key, put a line such as `key C` or `key F# minor` before the first chord, and
 // another wherever the key changes. A chord with nothing held is then tuned from the keynote, and

@@ -430,7 +430,7 @@ test "a key's mistakes are reported at their lines" with scenarios {
     (piece, message) = each(
       ("key C\nC E G\nF# A# C#", "3: the table has no ratio for A4, from the key C up to F#"),
       ("key C\nC E G\nA ~C ~E", "3: the table has no ratio for M6, from the key C up to A"),
-      ("key D#\nD#\n~Eb", "3: the table has no ratio for d2, from the key D# up to Eb"),
+      ("key D#\nD# D#\n~Eb", "3: the table has no ratio for d2, from the key D# up to Eb"),
       ("key C\nC E G\nkey D", "3: the table has no ratio for M2, from the key C up to D"),
       ("key C\nkey F\nkey H", "2: the table has no ratio for P4, from the key C up to F"),
       ("C E G\nkey G\nG B D", "2: the first key line has to come before the first chord"),
@@ -438,7 +438,10 @@ test "a key's mistakes are reported at their lines" with scenarios {
       ("C E G\n~D\nkey G", "2: D is held, but the chord before doesn't have it"),
       ("key C\n~C E G", "2: C can't be held into the first chord"),
       ("key C\nG B D\nkey G\n~C", "4: the table has no ratio for P4, from the key G up to C"),
-      ("key C\nC\nkey ~G", "3: expected key and one note with no ~, such as key G or key F# minor"),
+      (
+        "key C\nC C\nkey ~G",
+        "3: expected key and one note with no ~, such as key G or key F# minor",
+      ),
       ("key C\nkey G", " there are no chords"),
     )
 
@@ -677,7 +680,7 @@ test "a piano line isn't a chord, and excuses no other mistake" with scenarios {
       ("C E G\npiano\nG B D\n~C E G", "4: C is held, but the chord before doesn't have it"),
       ("C E G\npiano\nkey G\nG B D", "3: the first key line has to come before the first chord"),
       ("key C\npiano\nkey D#\nD# A#", "3: the table has no ratio for A2, from the key C up to D#"),
-      ("key C\nC\npiano\nD#", "4: the table has no ratio for A2, from the key C up to D#"),
+      ("key C\nC C\npiano\nD# D#", "4: the table has no ratio for A2, from the key C up to D#"),
     )
 
     expect run_command("just -", input: piece) == refused(1, "standard input:{message}")

@@ -273,6 +273,8 @@ pub fn write_out(piece: ModelPiece, kinds: Cues) -> List<Written> {
       words.push(Word { ..word, note: spelled })
     }
 
+    if words.size == 1 and not words[0].holds { words.push(words[0]) }  // It's a unison.
+
     line += if style.line_above is none { 1 } else { 2 }
     chords.push(Written { line, words, cues, style })
     before = words
@@ -497,6 +499,7 @@ pub fn spoil_ratio(fifths: Int, ratio: ModelRatio, typo: TableTypo) -> (Text, Te
 pub type ChordTypo =
   | no_notes
   | no_note
+  | lone_note
   | two_spellings
   | not_sounding
   | held_across_piano
@@ -517,6 +520,10 @@ pub fn spoil_chord(chords: [Written], at: Size, typo: ChordTypo) -> (List<u8>, T
     :no_note => (
       concat(["{notes} {note_name(last)}4"]),
       "'{note_name(last)}4' isn't a note, such as C, F#, Bb or a held ~G, with no octave",
+    )
+    :lone_note => (
+      concat([note_name(last)]),
+      "one note with no ~ isn't a chord, and a unison is written twice, as in C C",
     )
     :two_spellings => {
       other = note_name(if last < 12 { last + 12 } else { last - 12 })

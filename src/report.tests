@@ -57,7 +57,7 @@ test "the earliest mistake in a table is reported" (
     }
   }
 
-  expect outcome(lines.join("\n"), "C") == mistakes[0]
+  expect outcome(lines.join("\n"), "C C") == mistakes[0]
 }
 
 test "the earliest mistake in a piece is reported" (
