@@ -79,6 +79,26 @@ test "a conflict is flagged, and the piece goes on from the first held note" wit
   })
 }
 
+test "a held root tunes its chord, wherever its ~ is" with scenarios {
+  with_tool(() => {
+    piece = """
+      C E G D A
+      D F ~A ~D
+      """
+
+    expect run_command("just -", input: piece) == printed("""
+      line  label  root  drift  slip  tuned from
+         1         C      0.00        the piano
+         2         D     +3.91        held D      CONFLICT
+
+      The last root, D, is 3.91 cents sharp of piano tuning.
+
+      Held notes conflict in 1 chord:
+      line 2: held D and A disagree by 21.51 cents (81/80). D puts the root at +3.91, A at -17.60.
+      """)
+  })
+}
+
 test "the held note that moves the key is named" with scenarios {
   with_tool(() => {
     piece = """
