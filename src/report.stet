@@ -184,6 +184,7 @@ spec fn Step.is_shown_by(self, row: [Text]) -> Bool {
     and row[1] == @chord.label
     and row[2] == @chord.root.text()
     and row[3] == cents.signed(@after.root)
+    and @after.sounds_root_of(@chord)
     and (if @key is some(key) {
       row[5] == key.note.text() and row[6] == cents.signed(key.pitch)
     } else {

@@ -21,6 +21,12 @@ pub spec fn Tuning.is_pure(self, part: Part, root: Offset) -> Bool {
   }
 }
 
+// The chord's root is sounding at exactly `root`.
+pub spec fn Tuning.sounds_root_of(self, chord: Chord) -> Bool {
+  @pitches.get(chord.root.key()) is some(sung)
+    and every factor: Factor { sung.power(factor) == @root.power(factor) }
+}
+
 // Each note that the next chord holds is sounding.
 pub spec fn Tuning.can_hold(self, chord: Chord) -> Bool {
   every part in chord.parts { not part.is_held or @pitches.has(part.note.key()) }
@@ -59,6 +65,9 @@ pub fn Tuning.next(self, chord: Chord, free_root: Offset) -> Tuning {
       none => identical(result.root, free_root)
     }
   }
+
+  // The root's drift is that of the root as it's sung, held or not.
+  claim if succeeds { result.sounds_root_of(chord) }
 
   // Only this chord's notes can be held into the next.
   claim if succeeds {
