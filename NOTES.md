@@ -22,6 +22,7 @@ None.
 10. Piano lines are optional: nothing about them changes the report of a piece that has none.
 11. Until the piano gives the pitch again, a key that comes back differs from its earlier pitch by
     exactly the moves listed in between.
+12. The drift on each row is exactly that of the root as it's sung, held or not.
 
 ## Other rules
 - The first mistake stops the run, and no report is printed. That's the one on the earliest line,

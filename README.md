@@ -58,8 +58,9 @@ In a piece with no key line:
 - A held note keeps its pitch and fixes the new root. The notes that aren't held are pure above it.
 - If nothing is held, the root moves by the piano's interval, so the drift stays as it was, unless
   a piano line comes first.
-- In a conflict, the first held note on the line tunes the chord. The others keep their pitches,
-  out of tune, until they're sung afresh.
+- In a conflict, the first held note on the line tunes the chord. A held root counts as the first,
+  wherever its `~` is, so `D F ~A ~D` is reported just as `~D F ~A` is. The other held notes keep
+  their pitches, out of tune, until they're sung afresh.
 
 ## Keys
 With no key, `C E G`, `A ~C ~E`, `C E G` ends 15.64 cents flat, though a real choir would find its
@@ -152,8 +153,9 @@ command line or a file that can't be read, and 3 if the report couldn't be writt
   that has chords is only refused at a line that has a mistake.
 - **A chord is what you wrote after its label.** Its root is the first note, and no note is lost or
   added. A note is held exactly when it has a `~`.
-- **A held note keeps exactly the same pitch.** The first one on the line fixes the root, and each
-  note that isn't held is exactly your table's interval above that root.
+- **A held note keeps exactly the same pitch.** A held root tunes its chord, or else the first held
+  note on the line does. Each note that isn't held is exactly your table's interval above the root.
+- **The drift on each row is that of the root as it's sung,** held or not.
 - **With no key, only held notes and piano lines change the drift.** The first root is the piano's.
 - **The piano gives exactly its own pitch,** however far the choir had drifted. At the first chord
   after a piano line, that's the pitch of the keynote, or with no key of the root, whatever key

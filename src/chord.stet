@@ -11,15 +11,29 @@ import ./source { Line }
 pub data Part { note: Note, is_held: Bool, pure: Offset }
 
 pub type Chord { pub readonly label: Text, pub readonly root: Note, pub readonly parts: List<Part> }
-  // No key is listed twice, so each has one pitch.
-  claim every later in 0..@parts.size {
-    every earlier in 0..later { @parts[earlier].note.key() != @parts[later].note.key() }
+  claim are_distinct(@parts) and starts_with_root(@parts, @root)
+
+// No key is listed twice, so each has one pitch.
+spec fn are_distinct(parts: [Part]) -> Bool {
+  every later in 0..parts.size {
+    every earlier in 0..later { parts[earlier].note.key() != parts[later].note.key() }
   }
+}
+
+// The root comes first, so if it's held, it's the note that tunes the chord.
+spec fn starts_with_root(parts: [Part], root: Note) -> Bool {
+  parts.size > 0
+    and parts[0].note == root
+    and every factor: Factor { parts[0].pure.power(factor) == 0 }
+}
 
 pub fn Chord.parse(line: Line, ratios: RatioTable) -> Chord {
   spec words = unicode.words(split_label(line.text).1)
   claim succeeds == (is_chord(words, ratios) and not is_key_label(split_label(line.text).0))
-  claim if succeeds { result.follows(ratios) and result.is_written_as(words) }
+  claim if succeeds {
+    follow_table(result.parts, result.root, ratios) and result.is_written_as(words)
+  }
+
   claim if succeeds { result.is_over(ratios.factors) }
 
   (label, notes) = split_label(line.text)
@@ -36,12 +50,13 @@ pub fn Chord.parse(line: Line, ratios: RatioTable) -> Chord {
     fail line.mistake("one note with no ~ isn't a chord, and a unison is written twice, as in C C")
   }
 
-  var chord = Chord { label: unicode.words(label).join(" "), root, parts: [] }
+  var parts = List<Part>()
   for at, word in written {
-    invariant chord.root == root and chord.follows(ratios)
-    invariant has_notes_of(chord.parts, written[..at])
-    invariant holds_as_marked(chord.parts, written[..at])
-    invariant holds_first_as_marked(chord.parts, written[..at])
+    invariant are_distinct(parts) and follow_table(parts, root, ratios)
+    invariant if at == 0 { parts.is_empty() } else { starts_with_root(parts, root) }
+    invariant has_notes_of(parts, written[..at])
+    invariant holds_as_marked(parts, written[..at])
+    invariant holds_first_as_marked(parts, written[..at])
 
     note = parse_note(line, word)
     interval = Interval.between(root, note)
@@ -49,16 +64,16 @@ pub fn Chord.parse(line: Line, ratios: RatioTable) -> Chord {
       "the table has no ratio for {interval}, from the root {root} up to {note}"
     )
 
-    chord.add(line, Part { note, is_held: word.starts_with("~"), pure })
+    add_part(edit parts, line, Part { note, is_held: word.starts_with("~"), pure })
   }
 
-  chord
+  Chord { label: unicode.words(label).join(" "), root, parts }
 }
 
 // Each part's pure interval is the table's, from the chord's root up to that note.
-pub spec fn Chord.follows(self, ratios: RatioTable) -> Bool {
-  every part in @parts {
-    ratios.offset_of(Interval.between(@root, part.note)) is some(listed)
+spec fn follow_table(parts: [Part], root: Note, ratios: RatioTable) -> Bool {
+  every part in parts {
+    ratios.offset_of(Interval.between(root, part.note)) is some(listed)
       and identical(part.pure, listed)
   }
 }
@@ -92,8 +107,9 @@ spec fn holds_as_marked(parts: [Part], words: [Str]) -> Bool {
   }
 }
 
-// The first held part is the note with the first ~ on the line.
+// Unless the root is held, the first held part is the note with the first ~ on the line.
 spec fn holds_first_as_marked(parts: [Part], words: [Str]) -> Bool {
+  if parts.first() is some(root) and root.is_held { return true }
   match words.first_where(word => word.starts_with("~")) {
     some(word) =>
       parts.first_where(part => part.is_held) is some(part) and note_in(word) == part.note
@@ -135,17 +151,23 @@ fn parse_note(line: Line, word: Str) -> Note {
     else fail line.mistake("'{word}' isn't a note, such as C, F#, Bb or a held ~G, with no octave")
 }
 
-// Voices that double a note share one part, which is held if any of them holds it. Held parts stay
-// in the order of their first ~, since the first of them tunes the chord.
-fn Chord.add(edit self, line: Line, take part: Part) {
-  if @parts.find_where(other => other.note.key() == part.note.key()) is some(at) {
-    if @parts[at].note != part.note {
-      fail line.mistake("{@parts[at].note} and {part.note} are one key, so spell them alike")
+// Voices that double a note share one part, which is held if any of them holds it. The first held
+// part tunes the chord, so the root stays first, and the other held parts go in the order of their
+// first ~.
+fn add_part(edit parts: List<Part>, line: Line, take part: Part) {
+  if parts.find_where(other => other.note.key() == part.note.key()) is some(at) {
+    if parts[at].note != part.note {
+      fail line.mistake("{parts[at].note} and {part.note} are one key, so spell them alike")
     }
 
-    if @parts[at].is_held or not part.is_held { return }
-    @parts.remove(at)
+    if parts[at].is_held or not part.is_held { return }
+    if at == 0 {
+      parts[0].is_held = true
+      return
+    }
+
+    parts.remove(at)
   }
 
-  @parts.push(part)
+  parts.push(part)
 }

@@ -15,7 +15,9 @@ test reading {
   "bar 3:2 : ~B♭ D F" => "[bar 3:2] Bb: ~Bb D F"
   "C\u{a0}E"          => "[] C: C E"
   "C G E C"           => "[] C: C G E"
-  "C E ~G ~C G ~G"    => "[] C: E ~G ~C"
+  "C E ~G ~C G ~G"    => "[] C: ~C E ~G"
+  "C E ~G ~E ~C"      => "[] C: ~C ~G ~E"
+  "C E ~G ~E"         => "[] C: C ~G ~E"
   "bar 3:"            => "there are no notes after the label"
   "bar 3: C"          => "one note with no ~ isn't a chord, and a unison is written twice, as in C C"
   "C E Bb"            => "the table has no ratio for m7, from the root C up to Bb"

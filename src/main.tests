@@ -227,7 +227,7 @@ test "moves that cancel are still listed" with scenarios {
   })
 }
 
-test "in a conflict, the note that tunes the chord moves the key" with scenarios {
+test "in a conflict, a held root keeps the key where it is" with scenarios {
   with_tool(() => {
     piece = """
       key C
@@ -238,11 +238,39 @@ test "in a conflict, the note that tunes the chord moves the key" with scenarios
       """
 
     expect run_command("just -", input: piece) == printed("""
-      line  label  root   drift  slip  key  key drift  tuned from
-         2         C       0.00        C         0.00  the key
-         3         D     -17.60        C       -21.51  held A      CONFLICT
-         4         G      +1.96        C         0.00  held D
-         5         C       0.00  0.00  C         0.00  the key
+      line  label  root  drift  slip  key  key drift  tuned from
+         2         C      0.00        C         0.00  the key
+         3         D     +3.91        C         0.00  held D      CONFLICT
+         4         G     +1.96        C         0.00  held D
+         5         C      0.00  0.00  C         0.00  the key
+
+      The last root, C, is exactly at piano tuning.
+      The key, C, is exactly at piano tuning.
+
+      No held note moves the key.
+
+      Held notes conflict in 1 chord:
+      line 3: held D and A disagree by 21.51 cents (81/80). D puts the root at +3.91, A at -17.60.
+      """)
+  })
+}
+
+test "in a conflict, the note that tunes the chord moves the key" with scenarios {
+  with_tool(() => {
+    piece = """
+      key C
+      C E G D A
+      G B ~A ~D
+      G B ~D
+      C E G
+      """
+
+    expect run_command("just -", input: piece) == printed("""
+      line  label  root   drift    slip  key  key drift  tuned from
+         2         C       0.00          C         0.00  the key
+         3         G     -19.55          C       -21.51  held A      CONFLICT
+         4         G      +1.96  +21.51  C         0.00  held D
+         5         C       0.00    0.00  C         0.00  the key
 
       The last root, C, is exactly at piano tuning.
       The key, C, is exactly at piano tuning.
@@ -252,7 +280,7 @@ test "in a conflict, the note that tunes the chord moves the key" with scenarios
       line 4: held D raises the key by 21.51 cents (81/80).
 
       Held notes conflict in 1 chord:
-      line 3: held A and D disagree by 21.51 cents (81/80). A puts the root at -17.60, D at +3.91.
+      line 3: held A and D disagree by 21.51 cents (81/80). A puts the root at -19.55, D at +1.96.
       """)
   })
 }

@@ -353,6 +353,7 @@ pub fn report(table: Map<Int, ModelRatio>, chords: [Written]) -> Text {
 
     root_note = chord.words[0].note
     var held = List<Int>()
+    if chord.words.has(Word { note: root_note, holds: true }) { held.push(root_note) }
     for word in chord.words {
       if word.holds { held.push_unique(word.note) }
     }

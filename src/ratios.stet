@@ -16,6 +16,7 @@ pub type RatioTable {
   // All of its offsets come from one list of factors, so their powers can be compared.
   claim are_coprime(@factors)
   claim every _, offset in @by_interval { offset.is_over(@factors) }
+  claim has_pure_unison(@by_interval)
 
 data Entry { line: Line, interval: Interval, ratio: Ratio }
 
@@ -61,6 +62,7 @@ fn RatioTable.of(entries: [Entry]) -> RatioTable {
   proof no_powers(by_interval[unison], factors)
   for at, entry in entries {
     invariant every _, offset in by_interval { offset.is_over(factors) }
+    invariant has_pure_unison(by_interval)
     invariant holds_entries(by_interval, factors, entries[..at])
     invariant are_sound(entries[..at])
 
@@ -102,6 +104,10 @@ spec fn is_sound(entry: Entry, earlier: [Entry]) -> Bool {
       other.interval.simple() != entry.interval.simple()
         or entry.distance().is_same(other.distance())
     }
+}
+
+spec fn has_pure_unison(offsets: Map<Interval, Offset>) -> Bool {
+  offsets.get(unison) is some(pure) and every factor: Factor { pure.power(factor) == 0 }
 }
 
 spec fn RatioTable.lists(self, entries: [Entry]) -> Bool {
