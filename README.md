@@ -200,6 +200,6 @@ Whole reports are compared with a separate model that multiplies exact fractions
 It draws doubled notes, double sharps and flats, labels, comments, key lines, piano lines, terms of
 up to 63 bits, and mistakes in both files. A piece of a million chords sinks 125,000 commas and
 comes back to exactly 0, in about two seconds, with a key or without. Another is brought back by
-100,000 piano lines.
+100,000 piano lines, and a third leaves its key and returns 250,000 times.
 
 **Checked as it runs:** that no number overflows. If one did, the run would stop.
