@@ -105,6 +105,11 @@ line 7: held F lowers the key by 21.51 cents (81/80).
 moves it, however slightly, is listed with the held note that tuned it. Any conflicts come after
 that list.
 
+**In a key, writing Ab for G# can move the key or show a slip,** since a root goes by its spelling.
+With the example table, in the key of C, a root Ab is 41.06 cents above a root G#. So after `C E G`
+and `~E G# B`, the chord `~Ab C Eb` lowers the key by that much, and `~G# B# D#` leaves it alone.
+And `G# B# D#`, then `Ab C Eb`, shows a slip of +41.06, though the key hasn't moved.
+
 ## Piano lines
 Where you give the choir its note again, put a **piano line**. It's the word `piano`, in lower case,
 alone on its line but for a comment. It gets no row. A line with a colon is a chord, so
@@ -152,7 +157,7 @@ command line or a file that can't be read, and 3 if the report couldn't be writt
   is more than a semitone out, makes a unison or an octave impure, or contradicts another. A piece
   that has chords is only refused at a line that has a mistake.
 - **A chord is what you wrote after its label.** Its root is the first note, and no note is lost or
-  added. A note is held exactly when it has a `~`.
+  added. A note is held exactly when it has a `~`. Just one note with no `~` is never sung.
 - **A held note keeps exactly the same pitch.** A held root tunes its chord, or else the first held
   note on the line does. Each note that isn't held is exactly your table's interval above the root.
 - **The drift on each row is that of the root as it's sung,** held or not.
@@ -190,10 +195,11 @@ that overflows or runs out of memory. src/distance.stet says what they mean by a
   the words of each message.
 - Turning an exact pitch into cents, and a gap into a ratio. Each figure is worked out afresh, to
   the nearest hundredth of a cent, and is tested after as many as thirty billion steps.
+- The order of a conflict's held notes, after the one that tunes the chord.
 - Whether a move "lowers" or "raises" the key. That's tested on distances as small as 2^-500.
 - The rest of the printed report: its layout, the label, slip and "tuned from" columns, the last
   root and key, and the lists of moves and conflicts.
-- That a piece with no piano line gives the same whole report as before there were piano lines.
+- That the rules for piano lines change nothing in the report of a piece that has none.
 - The command line, passing the files to the proved code, and the exit codes.
 
 Whole reports are compared with a separate model that multiplies exact fractions (src/model.tests).

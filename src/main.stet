@@ -14,11 +14,12 @@ import ./source { Mistake }
 //
 // To follow the key, put a line such as `key C` or `key F# minor` before the first chord, and
 // another wherever the key changes. A chord with nothing held is then tuned from the keynote, and
-// the report lists each held note that moves the key.
+// the report lists each held note that moves the key. A key that comes back has its earlier pitch,
+// changed only by those moves, unless the piano has given the pitch in between.
 //
-// Where the piano gives the pitch again, put the word `piano` alone on a line. The next root, or in
-// a key the keynote, is then the piano's, and slips start afresh. No note can be held across that
-// line, so a ~ in the next chord is a mistake.
+// Where the piano gives the pitch again, put the word `piano` alone on a line. The next chord's
+// root, or in a key its keynote, is then the piano's, and slips start afresh. No note can be held
+// across that line, so a ~ in that chord is a mistake.
 data Options {
   ratios: cli.File,       // the table of interval ratios
   piece: cli.FileOrDash,  // the chord sequence, or - for standard input

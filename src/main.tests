@@ -312,6 +312,18 @@ test "a keynote that's spelled anew keeps its pitch" with scenarios {
   })
 }
 
+test "a root's spelling can move the key or show a slip" with scenarios {
+  with_tool(() => {
+    (chords, shown) = each(
+      ("C E G\n~E G# B\n~Ab C Eb", "line 4: held Ab lowers the key by 41.06 cents (128/125)."),
+      ("C E G\n~E G# B\n~G# B# D#", "No held note moves the key."),
+      ("G# B# D#\nAb C Eb", "Ab    +13.69  +41.06  C         0.00  the key"),
+    )
+
+    expect run_command("just -", input: "key C\n{chords}").stdout.contains(shown)
+  })
+}
+
 test "a key that comes back has its pitch again" with scenarios {
   with_tool(() => {
     piece = """
