@@ -5,7 +5,7 @@ import ./factors { Factor }
 import ./notation { Interval, Note }
 import ./offset { Offset }
 import ./ratios { RatioTable }
-import ./source { Line }
+import ./source { Line, Mistake }
 
 // `pure` is how much wider the table's interval from the root to this note is than the piano's.
 pub data Part { note: Note, is_held: Bool, pure: Offset }
@@ -30,11 +30,12 @@ spec fn starts_with_root(parts: [Part], root: Note) -> Bool {
 pub fn Chord.parse(line: Line, ratios: RatioTable) -> Chord {
   spec words = unicode.words(split_label(line.text).1)
   claim succeeds == (is_chord(words, ratios) and not is_key_label(split_label(line.text).0))
+  claim if succeeds { follow_table(result.parts, result.root, ratios) }
   claim if succeeds {
-    follow_table(result.parts, result.root, ratios) and result.is_written_as(words)
+    result.is_written_as(words) and result.is_over(ratios.factors)
   }
 
-  claim if succeeds { result.is_over(ratios.factors) }
+  claim if fails Mistake(mistake) { mistake.line == line.number }
 
   (label, notes) = split_label(line.text)
   if is_key_label(label) {

@@ -1,6 +1,6 @@
 #!/bin/sh
-# A million chords go from C to D minor and back 250,000 times. In each visit, a held note lowers the
-# key by a comma. C has to come back lower by just that, every time.
+# A million chords go from C to D minor and back 250,000 times. In each visit, a held note lowers
+# the key by a comma. C has to come back lower by just that, every time.
 set -eu
 ratios=$(dirname "$0")/../examples/just.ratios
 

@@ -252,10 +252,6 @@ proof fn keynotes_are_moved(
   require step.is_after_piano == ends_after_piano(earlier), step.key?.note == keynote_after(earlier)
   require if step.move is some(move) { step.key is not none and move.shift.is_over(ratios.factors) }
   claim are_keynotes_after(after, earlier + [line], steps + [step], ratios)
-
-  lines = earlier + [line]
-  prove lines[..lines.size - 1] == earlier
-  prove keynote_after(lines) == keynote_after(earlier)
 }
 
 // Mistakes.
