@@ -849,3 +849,122 @@ test "a reader that goes away ends the tool with 141" with scenarios {
     expect process.wait_for_exit(1m) == 141
   })
 }
+
+test "each pair that disagrees is listed, in every chord that holds it" with scenarios {
+  with_tool(() => {
+    piece = """
+      C D F A
+      G ~A ~D ~F
+      G ~A ~D F
+      G B ~D
+      """
+
+    expect run_command("just -", input: piece) == printed("""
+      line  label  root   drift    slip  tuned from
+         1         C       0.00          the piano
+         2         G     -19.55          held A      CONFLICT
+         3         G     -19.55    0.00  held A      CONFLICT
+         4         G      +1.96  +21.51  held D
+
+      The last root, G, is 1.96 cents sharp of piano tuning.
+
+      Held notes conflict in 2 chords:
+      line 2: held A and D disagree by 21.51 cents (81/80). A puts the root at -19.55, D at +1.96.
+      line 2: held D and F disagree by 21.51 cents (81/80). D puts the root at +1.96, F at -19.55.
+      line 3: held A and D disagree by 21.51 cents (81/80). A puts the root at -19.55, D at +1.96.
+      """)
+  })
+}
+
+test "a piece's file may have a byte-order mark, CR LF and music signs" with scenarios {
+  with_tool(() => {
+    piece = "\u{feff}// three major thirds\r\nbar 1:2: C E G\r\n\r\n~E G♯ B\r\n"
+      + "~A♭ C E♭ // respelled\r\n~C E G\r\n"
+    scenarios.write_file("thirds", piece)
+    expect run_command("just thirds") == printed("""
+      line  label    root   drift    slip  tuned from
+         2  bar 1:2  C       0.00          the piano
+         4           E     -13.69          held E
+         5           Ab    -27.37          held Ab
+         6           C     -41.06  -41.06  held C
+
+      The last root, C, is 41.06 cents flat of piano tuning.
+      """)
+  })
+}
+
+test "a compound interval stands for its simple one, and A6 isn't m7" with scenarios {
+  with_tool(() => {
+    scenarios.write_file(
+      "wide",
+      "m3 = 6/5\nM10 = 10/4\nM3 = 5/4\nP5 = 3/2\nM9 = 9/4\nm7 = 9/5\nA6 = 7/4\n",
+    )
+    piece = """
+      C E G D
+      ~D F# A C
+      Ab ~C Eb F#
+      B D ~F#
+      """
+
+    expect run_command("wide -", input: piece) == printed("""
+      line  label  root   drift  slip  tuned from
+         1         C       0.00        the piano
+         2         D      +3.91        held D
+         3         Ab    +35.19        held C
+         4         B      +2.06        held F#
+
+      The last root, B, is 2.06 cents sharp of piano tuning.
+      """)
+  })
+}
+
+test "a conflict that rounds to nothing is still flagged" with scenarios {
+  with_tool(() => {
+    scenarios.write_file("near", "P5 = 3/2\nP4 = 4000001/3000000\n")
+    piece = """
+      C G
+      ~G ~C
+      """
+
+    expect run_command("near -", input: piece) == printed("""
+      line  label  root  drift  slip  tuned from
+         1         C      0.00        the piano
+         2         G     +1.96        held G      CONFLICT
+
+      The last root, G, is 1.96 cents sharp of piano tuning.
+
+      Held notes conflict in 1 chord:
+      line 2: held G and C disagree by less than 0.01 cents (4000001/4000000). G puts the root at +1.96, C at +1.95.
+      """)
+  })
+}
+
+test "a compound interval can't contradict its simple one" with scenarios {
+  with_tool(() => {
+    scenarios.write_file("twice", "M2 = 9/8\nM3 = 5/4\nP5 = 3/2\nM9 = 20/9\nm3 = 5/6\n")
+    expect run_command("twice -", input: "C E G\n")
+      == refused(1, "twice:4: M9 = 20/9 contradicts an earlier line's ratio for M2")
+  })
+}
+
+test "a note can't be held from two chords back" with scenarios {
+  with_tool(() => {
+    expect run_command("just -", input: "C E G\nG B D\n\n~C E G\n")
+      == refused(1, "standard input:4: C is held, but the chord before doesn't have it")
+  })
+}
+
+test "a missing interval isn't worked out from its inversion" with scenarios {
+  with_tool(() => {
+    scenarios.write_file("triad", "M3 = 5/4\nP5 = 3/2\n")
+    expect run_command("triad -", input: "C E G\n~G C\n")
+      == refused(1, "standard input:2: the table has no ratio for P4, from the root G up to C")
+  })
+}
+
+test "a key line between a piano line and its chord needs its interval" with scenarios {
+  with_tool(() => {
+    expect run_command("just -", input: "key E\nE G# B\npiano\nkey Ab\nAb C Eb\n")
+      == refused(1, "standard input:4: the table has no ratio for d4, from the key E up to Ab")
+  })
+}
