@@ -1,7 +1,6 @@
 // Follows a piece from chord to chord, and writes what the director reads.
 part proofs/report
 
-import unicode
 import ./cents
 import ./chord { Chord }
 import ./conflicts {
@@ -16,6 +15,7 @@ import ./notation { Interval, Note, PianoKey }
 import ./offset { Offset, same_exactly_when_equal }
 import ./piano { ends_after_piano, is_piano_line }
 import ./ratios { RatioTable }
+import ./row { Row, TunedFrom, format_rows }
 import ./source { Line, Mistake, Source }
 import ./tuning { NotSounding, Tuning, next_keeps_factors }
 
@@ -45,7 +45,7 @@ type Trace {
   last_root: Note? = none,
   is_after_piano: Bool = false,  // whether a piano line has come since the last chord
   latest_drifts: Map<PianoKey, Offset> = Map(),  // of each root since the latest piano line
-  rows: List<List<Text>>,
+  rows: List<List<Text>> = [],
   moves: List<Move> = [],
   flagged_chords: Int = 0,
   conflict_lines: Text = "",
@@ -71,8 +71,7 @@ type Trace {
   claim @remembers_keys()
 
   // Each step has its own row, which is flagged exactly when that step found a conflict.
-  claim @rows.size == @steps.size + 1
-    and every at, step in @steps { step.is_shown_by(@rows[at + 1]) }
+  claim @rows.size == @steps.size and every at, step in @steps { step.is_shown_by(@rows[at]) }
   claim @flagged_chords == @steps.count(step => not step.conflicts.is_empty())
 
   // Slips are measured from the latest chord on each key, but never across a piano line.
@@ -178,8 +177,7 @@ spec fn Step.heeds_piano(self) -> Bool {
 
 spec fn Step.is_shown_by(self, row: [Text]) -> Bool {
   opaque
-  width = if @key is none { 6 } else { 8 }
-  row.size >= width
+  row.size == (if @key is none { 7 } else { 9 })
     and row[0] == signed_decimal(@line)
     and row[1] == @chord.label
     and row[2] == @chord.root.text()
@@ -190,11 +188,7 @@ spec fn Step.is_shown_by(self, row: [Text]) -> Bool {
     } else {
       true
     })
-    and if @conflicts.is_empty() {
-      row.size == width
-    } else {
-      row.size == width + 1 and row[width] == "CONFLICT"
-    }
+    and row[row.size - 1] == if @conflicts.is_empty() { "" } else { "CONFLICT" }
 }
 
 // The step is that of the chord on this line, and its conflicts are those that a listener hears.
@@ -261,11 +255,7 @@ fn Trace.of(source: Source, ratios: RatioTable) -> Trace {
     source.unreadable == mistake or has_mistake_on(mistake.line, source.lines, ratios)
   }
 
-  var trace = Trace {
-    tuning: Tuning.start(),
-    keynotes: Keynotes.new(),
-    rows: [headings(is_in_key: false)],
-  }
+  var trace = Trace { tuning: Tuning.start(), keynotes: Keynotes.new() }
 
   for at, line in source.lines {
     invariant trace.has_followed(source.lines[..at], ratios)
@@ -342,26 +332,14 @@ spec fn has_mistake(earlier: [Line], line: Line, ratios: RatioTable) -> Bool {
   }
 }
 
-fn headings(is_in_key: Bool) -> List<Text> {
-  if is_in_key {
-    ["line", "label", "root", "drift", "slip", "key", "key drift", "tuned from"]
-  } else {
-    ["line", "label", "root", "drift", "slip", "tuned from"]
-  }
-}
-
 fn Trace.change_key(edit self, line: Line, ratios: RatioTable) {
   claim succeeds == (old self).can_change_key(line, ratios)
   claim if succeeds { @has_changed_key(old self, line, ratios) }
   claim if fails Mistake(mistake) { mistake.line == line.number }
 
   key = Key.set_by(line, @key, @keynotes, ratios)
-  if @key is none {
-    if @last_root is not none {
-      fail line.mistake("the first key line has to come before the first chord")
-    }
-
-    @rows[0] = headings(is_in_key: true)
+  if @key is none and @last_root is not none {
+    fail line.mistake("the first key line has to come before the first chord")
   }
 
   @keynotes.add(key)
@@ -423,31 +401,25 @@ fn Trace.sing(edit self, line: Line, chord: Chord, ratios: RatioTable) {
     @moves.push(found)
   }
 
-  source = match chord.first_held() {
-    some(part) => "held {part.note}"
-    none if @is_after_piano => "the piano"
-    none if @key is not none => "the key"
-    none => if @last_root is none { "the piano" } else { "nothing held" }
+  tuned_from: TunedFrom = match chord.first_held() {
+    some(part) => :held(part.note)
+    none if @is_after_piano => :piano
+    none if @key is not none => :key
+    none => if @last_root is none { :piano } else { :nothing_held }
   }
 
-  var row: List<Text> = [
-    "{line.number}",
-    chord.label,
-    chord.root.text(),
-    cents.signed(tuning.root),
-    slip.map(offset => cents.signed(offset)) else "",
-    source,
-  ]
-  if @key is some(key) {
-    row.insert(5, key.note.text())
-    row.insert(6, cents.signed(key.pitch))
+  row = Row {
+    line: line.number,
+    label: chord.label,
+    root: chord.root,
+    drift: tuning.root,
+    slip,
+    key: @key,
+    tuned_from,
+    is_flagged: not conflicts.is_empty(),
   }
 
-  if not conflicts.is_empty() {
-    row.push("CONFLICT")
-    @flagged_chords += 1
-  }
-
+  if row.is_flagged { @flagged_chords += 1 }
   for conflict in conflicts {
     @conflict_lines.add("line {line.number}: {describe(conflict, chord)}\n")
   }
@@ -467,7 +439,7 @@ fn Trace.sing(edit self, line: Line, chord: Chord, ratios: RatioTable) {
       },
     ]
   )
-  @rows.push(row)
+  @rows.push(row.cells())
   @last_key = @key
   @last_root = chord.root
   @is_after_piano = false
@@ -523,13 +495,11 @@ fn list_moves(moves: [Move]) -> Text {
   list
 }
 
-fn Trace.report(self) -> Text {
-  claim fails == @steps.is_empty()
+fn Trace.report(take self) -> Text {
+  claim fails == (old self).steps.is_empty()
 
   last_root = @last_root else fail NoChords {}
-  var alignments: List<unicode.Align> = [:right, :left, :left, :right, :right]
-  if @last_key is not none { alignments += [:left, :right] }
-  var report = unicode.format_table(@rows, alignments)
+  var report = format_rows(take @rows, is_in_key: @last_key is not none)
   report.add("\nThe last root, {last_root}, is {cents.against_piano(@tuning.root)}.\n")
   if @last_key is some(key) {
     report.add("The key, {key.note}, is {cents.against_piano(key.pitch)}.\n\n")
