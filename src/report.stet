@@ -2,6 +2,7 @@
 part proofs/report
 
 import ./cents
+import ./choir { Choir, Move }
 import ./chord { Chord }
 import ./conflicts {
   Conflict, are_true_to_pitch, find_conflicts, flagged_exactly_when_pitches_disagree,
@@ -15,7 +16,7 @@ import ./notation { Interval, Note, PianoKey }
 import ./offset { Offset, same_exactly_when_equal }
 import ./piano { ends_after_piano, is_piano_line }
 import ./ratios { RatioTable }
-import ./row { Row, TunedFrom, format_rows }
+import ./row { Row, format_rows }
 import ./source { Line, Mistake, Source }
 import ./tuning { NotSounding, Tuning, next_keeps_factors }
 
@@ -29,23 +30,17 @@ spec data Step {
   before: Tuning,
   free_root: Offset,
   after: Tuning,
+  slip: Offset?,
   conflicts: List<Conflict>,
   key: Key?,  // once the chord is tuned
   move: Move?,
 }
 
-// A held note that moved the keynote, as it tuned the chord on this line.
-data Move { line: Int, note: Note, shift: Offset }
-
 type Trace {
-  tuning: Tuning,
-  key: Key? = none,       // as it now stands
-  last_key: Key? = none,  // as the last chord left it, before any later key lines
-  keynotes: Keynotes,
-  last_root: Note? = none,
-  is_after_piano: Bool = false,  // whether a piano line has come since the last chord
-  latest_drifts: Map<PianoKey, Offset> = Map(),  // of each root since the latest piano line
+  choir: Choir,
   rows: List<List<Text>> = [],
+  last_root: Note? = none,
+  last_key: Key? = none,  // as the last chord left it, before any later key lines
   moves: List<Move> = [],
   flagged_chords: Int = 0,
   conflict_lines: Text = "",
@@ -53,7 +48,7 @@ type Trace {
 }
   // Each chord is tuned from the one just before it, and the first from the piano.
   claim every at, step in @steps { step.is_tuned() and ends_at(@steps[..at], step.before) }
-  claim ends_at(@steps, @tuning)
+  claim ends_at(@steps, @choir.tuning)
   claim @last_root == @steps.last()?.chord.root
   claim match @steps.last() {
     some(last) => identical(@last_key, last.key)
@@ -75,11 +70,12 @@ type Trace {
   claim @flagged_chords == @steps.count(step => not step.conflicts.is_empty())
 
   // Slips are measured from the latest chord on each key, but never across a piano line.
+  claim every at, step in @steps { step.has_slip_since(@steps[..at]) }
   claim every key: PianoKey {
-    if @is_after_piano {
-      not @latest_drifts.has(key)
+    if @choir.is_after_piano {
+      not @choir.latest_drifts.has(key)
     } else {
-      identical(@latest_drifts.get(key), latest_drift(@steps, key))
+      identical(@choir.latest_drifts.get(key), latest_drift(@steps, key))
     }
   }
 
@@ -98,6 +94,16 @@ spec fn latest_drift(steps: [Step], key: PianoKey) -> Offset? {
     none
   } else {
     latest_drift(steps[..steps.size - 1], key)
+  }
+}
+
+// The slip is how far the root is from its latest drift in the earlier steps, if it has one.
+spec fn Step.has_slip_since(self, earlier: [Step]) -> Bool {
+  match latest_drift(earlier, @chord.root.key()) {
+    some(drift) if not @is_after_piano => @slip is some(slip) and every factor: Factor {
+      slip.power(factor) == @after.root.power(factor) - drift.power(factor)
+    }
+    else => @slip is none
   }
 }
 
@@ -255,8 +261,7 @@ fn Trace.of(source: Source, ratios: RatioTable) -> Trace {
     source.unreadable == mistake or has_mistake_on(mistake.line, source.lines, ratios)
   }
 
-  var trace = Trace { tuning: Tuning.start(), keynotes: Keynotes.new() }
-
+  var trace = Trace { choir: Choir.new() }
   for at, line in source.lines {
     invariant trace.has_followed(source.lines[..at], ratios)
 
@@ -337,16 +342,9 @@ fn Trace.change_key(edit self, line: Line, ratios: RatioTable) {
   claim if succeeds { @has_changed_key(old self, line, ratios) }
   claim if fails Mistake(mistake) { mistake.line == line.number }
 
-  key = Key.set_by(line, @key, @keynotes, ratios)
-  if @key is none and @last_root is not none {
-    fail line.mistake("the first key line has to come before the first chord")
-  }
-
-  @keynotes.add(key)
-  @key = key
+  @choir.change_key(line, ratios)
 }
 
-// The pitch isn't given until the next chord, since key lines may come first, or no chord at all.
 fn Trace.hear_piano(edit self, line: Line) {
   claim succeeds == (line.text == "piano")
   claim if succeeds { @has_heard_piano(old self) }
@@ -356,8 +354,7 @@ fn Trace.hear_piano(edit self, line: Line) {
     fail line.mistake("expected piano alone on its line, in lower case")
   }
 
-  @latest_drifts.clear()
-  @is_after_piano = true
+  @choir.hear_piano()
 }
 
 fn Trace.sing(edit self, line: Line, chord: Chord, ratios: RatioTable) {
@@ -366,104 +363,46 @@ fn Trace.sing(edit self, line: Line, chord: Chord, ratios: RatioTable) {
   claim if succeeds { @has_sung(old self, line, chord, ratios) }
   claim if fails Mistake(mistake) { mistake.line == line.number }
 
-  if @is_after_piano and chord.first_held() is not none {
-    fail line.mistake("a note can't be held across a piano line, so remove the ~ or the piano line")
+  spec before = @choir
+  outcome = @choir.sing(line, chord, ratios)
+  spec step = Step {
+    line: line.number,
+    chord,
+    is_after_piano: before.is_after_piano,
+    before: before.tuning,
+    free_root: outcome.free_root,
+    after: @choir.tuning,
+    slip: outcome.slip,
+    conflicts: outcome.conflicts,
+    key: @choir.key,
+    move: outcome.move,
   }
 
-  if @is_after_piano and edit @key is some(key) {
-    key.pitch = Offset.zero()
-    @keynotes = Keynotes.new()
-    @keynotes.add(key)
-  }
-
-  // With nothing held, the root is pure above the keynote. With no key, it's the piano's after a
-  // piano line, and otherwise the drift stays as it was.
-  free_root = if @key is some(key) {
-    key.pure_pitch(line, chord.root, ratios)
-  } else if @is_after_piano {
-    Offset.zero()
-  } else {
-    copy @tuning.root
-  }
-
-  conflicts = find_conflicts(@tuning, chord)
-  tuning = @tuning.next(chord, free_root)
-  prove free_root.is_over(ratios.factors)
-  proof next_keeps_factors(@tuning, chord, free_root, tuning, ratios.factors)
-  proof flagged_exactly_when_pitches_disagree(@tuning, chord, conflicts, ratios.factors)
-
-  // If a held note puts the root anywhere else, the keynote moves with it.
-  move = if @key is none { none } else { find_move(line, chord, tuning.root, free_root) }
-  slip = @slip(chord.root, tuning.root)
-  if edit @key is some(key) and move is some(found) {
-    key.pitch = key.pitch.plus(found.shift)
-    @keynotes.move_by(found.shift)
-    @moves.push(found)
-  }
-
-  tuned_from: TunedFrom = match chord.first_held() {
-    some(part) => :held(part.note)
-    none if @is_after_piano => :piano
-    none if @key is not none => :key
-    none => if @last_root is none { :piano } else { :nothing_held }
-  }
+  prove step.free_root.is_over(ratios.factors)
+  proof next_keeps_factors(step.before, chord, step.free_root, step.after, ratios.factors)
+  proof flagged_exactly_when_pitches_disagree(step.before, chord, step.conflicts, ratios.factors)
 
   row = Row {
     line: line.number,
     label: chord.label,
     root: chord.root,
-    drift: tuning.root,
-    slip,
-    key: @key,
-    tuned_from,
-    is_flagged: not conflicts.is_empty(),
+    drift: @choir.tuning.root,
+    slip: outcome.slip,
+    key: @choir.key,
+    tuned_from: outcome.tuned_from,
+    is_flagged: not outcome.conflicts.is_empty(),
   }
 
+  @rows.push(row.cells())
   if row.is_flagged { @flagged_chords += 1 }
-  for conflict in conflicts {
+  for conflict in outcome.conflicts {
     @conflict_lines.add("line {line.number}: {describe(conflict, chord)}\n")
   }
 
-  @steps = proof_only(
-    @steps + [
-      Step {
-        line: line.number,
-        chord,
-        is_after_piano: @is_after_piano,
-        before: @tuning,
-        free_root,
-        after: tuning,
-        conflicts,
-        key: @key,
-        move,
-      },
-    ]
-  )
-  @rows.push(row.cells())
-  @last_key = @key
+  if take outcome.move is some(move) { @moves.push(move) }
   @last_root = chord.root
-  @is_after_piano = false
-  @latest_drifts[chord.root.key()] = tuning.root
-  @tuning = tuning
-}
-
-fn find_move(line: Line, chord: Chord, root: Offset, free_root: Offset) -> Move? {
-  part = try chord.first_held()
-  if root.is_same(free_root) { return none }
-  Move { line: line.number, note: part.note, shift: root.minus(free_root) }
-}
-
-// How far the root has moved since the last chord on it. Part of a drift is just that pure
-// intervals aren't the piano's, and comes back by itself. A slip is pitch that was lost or gained.
-fn Trace.slip(self, root: Note, drift: Offset) -> Offset? {
-  claim match latest_drift(@steps, root.key()) {
-    some(earlier) if not @is_after_piano => result is some(slip) and every factor: Factor {
-      slip.power(factor) == drift.power(factor) - earlier.power(factor)
-    }
-    else => result is none
-  }
-
-  drift.minus(try @latest_drifts.get(root.key()))
+  @last_key = @choir.key
+  @steps = proof_only(@steps + [step])
 }
 
 fn describe(conflict: Conflict, chord: Chord) -> Text {
@@ -500,7 +439,7 @@ fn Trace.report(take self) -> Text {
 
   last_root = @last_root else fail NoChords {}
   var report = format_rows(take @rows, is_in_key: @last_key is not none)
-  report.add("\nThe last root, {last_root}, is {cents.against_piano(@tuning.root)}.\n")
+  report.add("\nThe last root, {last_root}, is {cents.against_piano(@choir.tuning.root)}.\n")
   if @last_key is some(key) {
     report.add("The key, {key.note}, is {cents.against_piano(key.pitch)}.\n\n")
     report.add(list_moves(@moves))

@@ -1,22 +1,21 @@
 // The report's table, which has a row for each chord. Only this module knows its layout.
 import unicode
 import ./cents
+import ./choir { TunedFrom }
 import ./key { Key }
 import ./notation { Note }
 import ./offset { Offset }
 
 pub data Row {
   line: Int,
-  label: Text,
+  label: Str,
   root: Note,
-  drift: Offset,
-  slip: Offset?,
-  key: Key?,  // once the chord is tuned
+  drift: read Offset,
+  slip: read Offset?,
+  key: read Key?,  // once the chord is tuned
   tuned_from: TunedFrom,
   is_flagged: Bool,
 }
-
-pub type TunedFrom = held(Note) | piano | key | nothing_held
 
 // The columns, from left to right.
 table Column | heading: Str | align: unicode.Align | needs_key: Bool {
@@ -56,13 +55,13 @@ fn Row.cell(self, column: Column) -> Text {
     :slip => @slip.map(slip => cents.signed(slip)) else ""
     :key => @key?.note.text() else ""
     :key_drift => @key.map(key => cents.signed(key.pitch)) else ""
-    :tuned_from => @tuned_from.words()
+    :tuned_from => describe(@tuned_from)
     :flag => if @is_flagged { "CONFLICT" } else { "" }
   }
 }
 
-fn TunedFrom.words(self) -> Text {
-  match self {
+fn describe(tuned_from: TunedFrom) -> Text {
+  match tuned_from {
     :held(note) => "held {note}"
     :piano => "the piano"
     :key => "the key"

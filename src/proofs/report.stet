@@ -5,13 +5,13 @@ part of report
 spec fn Trace.has_followed(self, lines: [Line], ratios: RatioTable) -> Bool {
   opaque
   are_sung(lines, @steps, ratios)
-    and is_key_after(@key, lines, @steps, ratios)
-    and are_keynotes_after(@keynotes, lines, @steps, ratios)
+    and is_key_after(@choir.key, lines, @steps, ratios)
+    and are_keynotes_after(@choir.keynotes, lines, @steps, ratios)
     and @steps.is_empty() != has_chord(lines)
-    and @is_after_piano == ends_after_piano(lines)
+    and @choir.is_after_piano == ends_after_piano(lines)
     and @is_over(ratios.factors)
     and every key: PianoKey {
-      if is_sounding(key, lines, ratios) { @tuning.pitches.has(key) }
+      if is_sounding(key, lines, ratios) { @choir.tuning.pitches.has(key) }
     }
 }
 
@@ -34,19 +34,20 @@ spec fn are_keynotes_after(
 }
 
 spec fn Trace.is_over(self, factors: [Factor]) -> Bool {
-  @tuning.is_over(factors) and if @key is some(key) { key.pitch.is_over(factors) } else { true }
+  @choir.tuning.is_over(factors)
+    and if @choir.key is some(key) { key.pitch.is_over(factors) } else { true }
 }
 
 // The keynotes have the key as it stands, and each one that has been sung since the latest piano
 // line, changed by the moves after it.
 spec fn Trace.remembers_keys(self) -> Bool {
-  key = @key else return every step in @steps { step.key is none }
+  key = @choir.key else return every step in @steps { step.key is none }
   (every factor: Factor {
-    @keynotes.power(key.note.key(), factor) == key.pitch.power(factor)
+    @choir.keynotes.power(key.note.key(), factor) == key.pitch.power(factor)
   })
     and every keynote: PianoKey, factor: Factor {
-      if not @is_after_piano and pitch_with_moves(@steps, keynote, factor) is some(power) {
-        @keynotes.power(keynote, factor) == power
+      if not @choir.is_after_piano and pitch_with_moves(@steps, keynote, factor) is some(power) {
+        @choir.keynotes.power(keynote, factor) == power
       }
     }
 }
@@ -55,30 +56,31 @@ spec fn Trace.remembers_keys(self) -> Bool {
 
 spec fn Trace.can_change_key(self, line: Line, ratios: RatioTable) -> Bool {
   note = keynote_on(line) else return false
-  key = @key else return @steps.is_empty()
-  @keynotes.has(note.key()) or ratios.offset_of(Interval.between(key.note, note)) is not none
+  key = @choir.key else return @steps.is_empty()
+  @choir.keynotes.has(note.key()) or ratios.offset_of(Interval.between(key.note, note)) is not none
 }
 
 spec fn Trace.has_changed_key(self, before: Trace, line: Line, ratios: RatioTable) -> Bool {
   identical(@steps, before.steps)
-    and identical(@tuning, before.tuning)
-    and @is_after_piano == before.is_after_piano
-    and @key is some(to)
+    and identical(@choir.tuning, before.choir.tuning)
+    and @choir.is_after_piano == before.choir.is_after_piano
+    and @choir.key is some(to)
     and keynote_on(line) == to.note
     and (every keynote: PianoKey {
-      @keynotes.has(keynote) == (keynote == to.note.key() or before.keynotes.has(keynote))
+      @choir.keynotes.has(keynote)
+          == (keynote == to.note.key() or before.choir.keynotes.has(keynote))
         and every factor: Factor {
-          @keynotes.power(keynote, factor)
+          @choir.keynotes.power(keynote, factor)
             == if keynote == to.note.key() {
               to.pitch.power(factor)
             } else {
-              before.keynotes.power(keynote, factor)
+              before.choir.keynotes.power(keynote, factor)
             }
         }
     })
-    and match before.key {
-      some(_) if before.keynotes.has(to.note.key()) => every factor: Factor {
-        before.keynotes.power(to.note.key(), factor) == to.pitch.power(factor)
+    and match before.choir.key {
+      some(_) if before.choir.keynotes.has(to.note.key()) => every factor: Factor {
+        before.choir.keynotes.power(to.note.key(), factor) == to.pitch.power(factor)
       }
       some(from) => from.is_pure(to.note, to.pitch, ratios)
       none => every factor: Factor { to.pitch.power(factor) == 0 }
@@ -98,10 +100,10 @@ proof fn key_line_is_followed(
 
   lines = earlier + [line]
   prove lines[..lines.size - 1] == earlier
-  prove before.key?.note == keynote_after(earlier)
+  prove before.choir.key?.note == keynote_after(earlier)
   prove not is_wrong_key_line(earlier, line, ratios)
   prove are_sung(lines, after.steps, ratios)
-  prove is_key_after(after.key, lines, after.steps, ratios)
+  prove is_key_after(after.choir.key, lines, after.steps, ratios)
   prove every key: PianoKey {
     is_sounding(key, lines, ratios) == is_sounding(key, earlier, ratios)
   }
@@ -111,10 +113,10 @@ proof fn key_line_is_followed(
 
 spec fn Trace.has_heard_piano(self, before: Trace) -> Bool {
   identical(@steps, before.steps)
-    and identical(@tuning, before.tuning)
-    and @is_after_piano
-    and identical(@key, before.key)
-    and identical(@keynotes, before.keynotes)
+    and identical(@choir.tuning, before.choir.tuning)
+    and @choir.is_after_piano
+    and identical(@choir.key, before.choir.key)
+    and identical(@choir.keynotes, before.choir.keynotes)
 }
 
 // The prover can do without this, but it shows a reader the third way that the loop goes on.
@@ -133,8 +135,8 @@ proof fn piano_line_is_followed(
 // Chords.
 
 spec fn Trace.can_sing(self, chord: Chord, ratios: RatioTable) -> Bool {
-  if @is_after_piano and chord.first_held() is not none { return false }
-  @tuning.can_hold(chord) and match @key {
+  if @choir.is_after_piano and chord.first_held() is not none { return false }
+  @choir.tuning.can_hold(chord) and match @choir.key {
     some(key) => ratios.offset_of(Interval.between(key.note, chord.root)) is not none
     none => true
   }
@@ -145,12 +147,12 @@ spec fn Trace.has_sung(self, before: Trace, line: Line, chord: Chord, ratios: Ra
     and identical(@steps, before.steps + [step])
     and step.line == line.number
     and identical(step.chord, chord)
-    and step.is_after_piano == before.is_after_piano
-    and not @is_after_piano
-    and identical(step.before, before.tuning)
-    and identical(step.key, @key)
-    and step.follows_key(before.key, ratios)
-    and step.carries(before.keynotes, @keynotes)
+    and step.is_after_piano == before.choir.is_after_piano
+    and not @choir.is_after_piano
+    and identical(step.before, before.choir.tuning)
+    and identical(step.key, @choir.key)
+    and step.follows_key(before.choir.key, ratios)
+    and step.carries(before.choir.keynotes, @choir.keynotes)
     and step.after.is_over(ratios.factors)
     and step.free_root.is_over(ratios.factors)
     and are_true_to_pitch(step.conflicts, step.before, step.chord, ratios.factors)
@@ -202,9 +204,11 @@ proof fn chord_is_followed(
   claim after.has_followed(earlier + [line], ratios)
 
   (lines, step) = (earlier + [line], after.steps[before.steps.size])
-  step_is_sung(step, before.key, line, ratios)
-  key_is_moved(step, before.key, before.steps, earlier, line, ratios)
-  keynotes_are_moved(step, before.keynotes, after.keynotes, before.steps, earlier, line, ratios)
+  step_is_sung(step, before.choir.key, line, ratios)
+  key_is_moved(step, before.choir.key, before.steps, earlier, line, ratios)
+  keynotes_are_moved(
+    step, before.choir.keynotes, after.choir.keynotes, before.steps, earlier, line, ratios,
+  )
 }
 
 // Comparing the two roots' powers is as good as comparing their pitches.
