@@ -4,11 +4,12 @@ part proofs/conflicts
 import ./chord { Chord, Part }
 import ./distance { Distance, same_as_either }
 import ./factors { Factor, are_coprime }
+import ./notation { Note }
 import ./offset { Offset, distances_balance, same_exactly_when_equal, subtracts }
 import ./tuning { Tuning }
 
-// A held note's position among the chord's parts, and the root at which that note would be pure.
-pub data Demand { at: Size, root: Offset }
+// A held note, its position among the chord's parts, and the root at which it would be pure.
+pub data Demand { note: Note, at: Size, root: Offset }
 
 pub data Conflict { first: Demand, second: Demand, gap: Offset }
 
@@ -62,8 +63,8 @@ fn conflict_between(before: Tuning, chord: Chord, first: Size, second: Size) -> 
   if first_root.is_same(second_root) { return none }
   Conflict {
     gap: first_root.minus(second_root),
-    first: Demand { at: first, root: first_root },
-    second: Demand { at: second, root: second_root },
+    first: Demand { note: chord.parts[first].note, at: first, root: first_root },
+    second: Demand { note: chord.parts[second].note, at: second, root: second_root },
   }
 }
 
@@ -100,6 +101,8 @@ spec fn is_real(conflict: Conflict, before: Tuning, chord: Chord) -> Bool {
   if not (conflict.first.at < conflict.second.at < chord.parts.size) { return false }
   (first, second) = (chord.parts[conflict.first.at], chord.parts[conflict.second.at])
   disagree(before, first, second)
+    and conflict.first.note == first.note
+    and conflict.second.note == second.note
     and before.is_pure(first, conflict.first.root)
     and before.is_pure(second, conflict.second.root)
     and every factor: Factor {

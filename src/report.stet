@@ -36,14 +36,16 @@ spec data Step {
   move: Move?,
 }
 
+// A chord whose held notes disagree, with each pair that does.
+data FlaggedChord { line: Int, conflicts: List<Conflict> }
+
 type Trace {
   choir: Choir,
   rows: List<List<Text>> = [],
   last_root: Note? = none,
   last_key: Key? = none,  // as the last chord left it, before any later key lines
   moves: List<Move> = [],
-  flagged_chords: Int = 0,
-  conflict_lines: Text = "",
+  flagged: List<FlaggedChord> = [],
   steps: ProofOnly<List<Step>> = proof_only([]),
 }
   // Each chord is tuned from the one just before it, and the first from the piano.
@@ -55,8 +57,10 @@ type Trace {
     none => @last_key is none
   }
 
-  // Each step's move is listed, in order, and there are no others.
+  // Each step's move and conflicts are listed, in order, and there are no others.
   claim identical(@moves, moves_in(@steps))
+  claim are_flagged(@flagged, @steps)
+  claim @flagged.size == @steps.count(step => not step.conflicts.is_empty())
 
   // Whatever came before a piano line, no drift outlives it, and no lost pitch counts again.
   claim every step in @steps { step.heeds_piano() }
@@ -67,7 +71,6 @@ type Trace {
 
   // Each step has its own row, which is flagged exactly when that step found a conflict.
   claim @rows.size == @steps.size and every at, step in @steps { step.is_shown_by(@rows[at]) }
-  claim @flagged_chords == @steps.count(step => not step.conflicts.is_empty())
 
   // Slips are measured from the latest chord on each key, but never across a piano line.
   claim every at, step in @steps { step.has_slip_since(@steps[..at]) }
@@ -111,6 +114,17 @@ spec fn moves_in(steps: [Step]) -> [Move] {
   last = steps.last() else return []
   earlier = moves_in(steps[..steps.size - 1])
   if last.move is some(move) { earlier + [move] } else { earlier }
+}
+
+// The flagged chords are just the steps that have conflicts, in order.
+spec fn are_flagged(flagged: [FlaggedChord], steps: [Step]) -> Bool {
+  step = steps.last() else return flagged.is_empty()
+  earlier = steps[..steps.size - 1]
+  if step.conflicts.is_empty() { return are_flagged(flagged, earlier) }
+  flagged.last() is some(chord)
+    and chord.line == step.line
+    and identical(chord.conflicts, step.conflicts)
+    and are_flagged(flagged[..flagged.size - 1], earlier)
 }
 
 // How far these steps' moves take the keynote, from the latest that's after a piano line.
@@ -394,9 +408,8 @@ fn Trace.sing(edit self, line: Line, chord: Chord, ratios: RatioTable) {
   }
 
   @rows.push(row.cells())
-  if row.is_flagged { @flagged_chords += 1 }
-  for conflict in outcome.conflicts {
-    @conflict_lines.add("line {line.number}: {describe(conflict, chord)}\n")
+  if row.is_flagged {
+    @flagged.push(FlaggedChord { line: line.number, conflicts: take outcome.conflicts })
   }
 
   if take outcome.move is some(move) { @moves.push(move) }
@@ -405,11 +418,15 @@ fn Trace.sing(edit self, line: Line, chord: Chord, ratios: RatioTable) {
   @steps = proof_only(@steps + [step])
 }
 
-fn describe(conflict: Conflict, chord: Chord) -> Text {
-  (first, second) = (chord.parts[conflict.first.at].note, chord.parts[conflict.second.at].note)
-  "held {first} and {second} disagree by {cents.gap(conflict.gap)}. "
-    + "{first} puts the root at {cents.signed(conflict.first.root)}, "
-    + "{second} at {cents.signed(conflict.second.root)}."
+fn list_conflicts(edit report: Text, flagged: [FlaggedChord]) {
+  report.add("\nHeld notes conflict in {flagged.size.with_noun("chord", "chords")}:\n")
+  for FlaggedChord { line, conflicts } in flagged {
+    for Conflict { first, second, gap } in conflicts {
+      report.add("line {line}: held {first.note} and {second.note} disagree by {cents.gap(gap)}. ")
+      report.add("{first.note} puts the root at {cents.signed(first.root)}, ")
+      report.add("{second.note} at {cents.signed(second.root)}.\n")
+    }
+  }
 }
 
 fn total_of(moves: [Move]) -> Offset {
@@ -445,10 +462,6 @@ fn Trace.report(take self) -> Text {
     report.add(list_moves(@moves))
   }
 
-  if @flagged_chords > 0 {
-    report.add("\nHeld notes conflict in {@flagged_chords.with_noun("chord", "chords")}:\n")
-    report.add(@conflict_lines)
-  }
-
+  if not @flagged.is_empty() { list_conflicts(edit report, @flagged) }
   report
 }
