@@ -1,5 +1,6 @@
 // Compares whole reports with the model's.
 import ./model { Bend, ChordTypo, Cues, ModelPiece, ModelRatio, TableTypo }
+import ./source { Mistake }
 
 // Each table gets many pieces, since few of them have the rarer kinds of gap and ending.
 type Pieces = [ModelPiece; 25]

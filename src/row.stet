@@ -32,18 +32,34 @@ table Column | heading: Str | align: unicode.Align | needs_key: Bool {
 
 const columns_without_key = Column.all.filter(column => not column.needs_key)
 
-fn columns(is_in_key: Bool) -> [Column] {
-  if is_in_key { Column.all } else { columns_without_key }
+fn columns_for(row: Row) -> [Column] {
+  if row.key is none { columns_without_key } else { Column.all }
 }
 
-// Lines up the rows' cells under their headings.
-pub fn format_rows(take cells: List<List<Text>>, is_in_key: Bool) -> Text {
-  cells.insert(0, columns(is_in_key).map(column => "{column.heading}"))
-  unicode.format_table(cells, columns(is_in_key).map(column => column.align))
+// A row is worded as it's added, since a long piece's exact pitches would double its memory.
+pub type Table {
+  cells: List<List<Text>>,  // The headings come first, once there's a row.
+  alignments: List<unicode.Align>,
 }
 
-pub fn Row.cells(self) -> List<Text> {
-  columns(is_in_key: @key is not none).map(column => @cell(column))
+pub fn Table.new() -> Table { Table { cells: [], alignments: [] } }
+
+// Either every row has a key or none has, so the first one settles the headings.
+pub fn Table.add(edit self, row: Row) {
+  columns = columns_for(row)
+  if @cells.is_empty() {
+    @cells.push(columns.map(column => "{column.heading}"))
+    @alignments = columns.map(column => column.align)
+  }
+
+  @cells.push(columns.map(column => row.cell(column)))
+}
+
+pub fn Table.text(self) -> Text { unicode.format_table(@cells, @alignments) }
+
+// The cells below the headings.
+pub spec fn Table.rows(self) -> [List<Text>] {
+  if @cells.is_empty() { [] } else { @cells[1..] }
 }
 
 fn Row.cell(self, column: Column) -> Text {

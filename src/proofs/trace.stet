@@ -1,5 +1,5 @@
 // Why following a piece one line at a time gives what Trace.of claims of the whole piece.
-part of report
+part of trace
 
 // All that has to be known about the lines so far, to go on to the next.
 spec fn Trace.has_followed(self, lines: [Line], ratios: RatioTable) -> Bool {
