@@ -1,18 +1,18 @@
 // What the choir does at each kind of line: a chord, a key line or a piano line.
 import ./chord { Chord }
 import ./conflicts { Conflict, find_conflicts }
-import ./key { Key, Keynotes }
+import ./key { Key, Keynotes, read_key_line }
 import ./notation { Note, PianoKey }
 import ./offset { Offset }
 import ./ratios { RatioTable }
 import ./source { Line }
 import ./tuning { Tuning }
+import ./factors
 
 // All that the choir carries from one line to the next.
 pub type Choir {
   pub readonly tuning: Tuning,  // of the last chord
-  pub readonly key: Key? = none,
-  pub readonly keynotes: Keynotes,
+  pub readonly keynotes: Keynotes? = none,  // none until the first key line
   pub readonly is_after_piano: Bool = false,  // whether a piano line has come since the last chord
   pub readonly latest_drifts: Map<PianoKey, Offset> = Map(),  // of each root since a piano line
 }
@@ -31,7 +31,9 @@ pub type TunedFrom = held(Note) | piano | key | nothing_held
 // A held note that moved the keynote, as it tuned the chord on this line.
 pub data Move { line: Int, note: Note, shift: Offset }
 
-pub fn Choir.new() -> Choir { Choir { tuning: Tuning.start(), keynotes: Keynotes.new() } }
+pub fn Choir.new() -> Choir { Choir { tuning: Tuning.start() } }
+
+pub fn Choir.key(self) -> read Key? { @keynotes?.key }
 
 // Every chord leaves at least its root sounding.
 pub fn Choir.has_begun(self) -> Bool { not @tuning.pitches.is_empty() }
@@ -57,7 +59,7 @@ fn Choir.tuned_from(self, chord: Chord) -> TunedFrom {
   match chord.first_held() {
     some(part) => :held(part.note)
     none if @is_after_piano => :piano
-    none if @key is not none => :key
+    none if @key() is not none => :key
     none => if @has_begun() { :nothing_held } else { :piano }
   }
 }
@@ -65,19 +67,18 @@ fn Choir.tuned_from(self, chord: Chord) -> TunedFrom {
 // With nothing held, the root is pure above the keynote. With no key, it's the piano's after a
 // piano line, and otherwise the drift stays as it was.
 fn Choir.free_root(self, line: Line, root: Note, ratios: RatioTable) -> Offset {
-  if @key is some(key) { return key.pure_pitch(line, root, ratios) }
+  if @key() is some(key) { return key.pure_pitch(line, root, ratios) }
   if @is_after_piano { Offset.zero() } else { @tuning.root }
 }
 
 // If a held note has put the root anywhere but at `free_root`, the keynote moves with it.
 fn Choir.move_key(edit self, line: Line, chord: Chord, free_root: Offset) -> Move? {
-  edit key = @key else return none
+  edit keynotes = @keynotes else return none
   part = try chord.first_held()
   if @tuning.root.is_same(free_root) { return none }
 
   shift = @tuning.root.minus(free_root)
-  key.pitch = key.pitch.plus(shift)
-  @keynotes.move_by(shift)
+  keynotes.move_by(shift)
   Move { line: line.number, note: part.note, shift }
 }
 
@@ -90,13 +91,23 @@ fn Choir.slip(self, root: Note) -> Offset? {
 // Key lines.
 
 pub fn Choir.change_key(edit self, line: Line, ratios: RatioTable) {
-  key = Key.set_by(line, @key, @keynotes, ratios)
-  if @key is none and @has_begun() {
+  note = read_key_line(line)
+  if edit @keynotes is some(keynotes) {
+    keynotes.change_to(line, note, ratios)
+  } else if @has_begun() {
     fail line.mistake("the first key line has to come before the first chord")
+  } else {
+    @keynotes = Keynotes.from_piano(note)
   }
+}
 
-  @keynotes.add(key)
-  @key = key
+// The power of `factor` in the pitch that a key line would return to, if it can.
+pub spec fn Choir.keynote_power(self, keynote: PianoKey, factor: factors.Factor) -> Int? {
+  (try @keynotes).power(keynote, factor)
+}
+
+pub spec fn Choir.knows(self, keynote: PianoKey) -> Bool {
+  @keynotes is some(keynotes) and keynotes.has(keynote)
 }
 
 // Piano lines.
@@ -112,9 +123,5 @@ fn Choir.take_piano_pitch(edit self, line: Line, chord: Chord) {
     fail line.mistake("a note can't be held across a piano line, so remove the ~ or the piano line")
   }
 
-  if edit @key is some(key) {
-    key.pitch = Offset.zero()
-    @keynotes = Keynotes.new()
-    @keynotes.add(key)
-  }
+  if @key() is some(key) { @keynotes = Keynotes.from_piano(key.note) }
 }

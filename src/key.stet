@@ -10,28 +10,52 @@ import ./source { Line }
 // `pitch` is how far the keynote is from the piano.
 pub data Key { note: Note, pitch: Offset }
 
-// The keynote that the piano last gave and all those after it, which a key line can return to. A
-// move takes them all equally far, so each one's pitch is its entry in `unmoved` plus `moved`.
-pub type Keynotes { unmoved: Map<PianoKey, Offset>, moved: Offset }
+// The key as it stands, and the keynotes that a key line can return to. Those are the one that the
+// piano last gave and all after it.
+//
+// Only `key` has a pitch. A move takes every keynote equally far, so the others' pitches follow
+// from their places, which never change.
+pub type Keynotes {
+  pub readonly key: Key,
+  places: Map<PianoKey, Offset>,  // how far the key lines put each from the one that the piano gave
+}
+  claim @places.has(@key.note.key())
 
-pub fn Keynotes.new() -> Keynotes { Keynotes { unmoved: Map(), moved: Offset.zero() } }
+pub fn Keynotes.from_piano(note: Note) -> Keynotes {
+  var places = Map<PianoKey, Offset>()
+  places[note.key()] = Offset.zero()
+  Keynotes { key: Key { note, pitch: Offset.zero() }, places }
+}
 
-pub fn Keynotes.add(edit self, key: Key) { @unmoved[key.note.key()] = key.pitch.minus(@moved) }
+// A keynote that comes back has its earlier place. Any other is pure above the one before it.
+pub fn Keynotes.change_to(edit self, line: Line, note: Note, ratios: RatioTable) {
+  from = @places[@key.note.key()]
+  if @places.get(note.key()) is some(place) {
+    @key = Key { note, pitch: @key.pitch.plus(place.minus(from)) }
+  } else {
+    pure = offset_above(@key.note, line, note, ratios)
+    @key = Key { note, pitch: @key.pitch.plus(pure) }
+    @places[note.key()] = from.plus(pure)
+  }
+}
 
-pub fn Keynotes.move_by(edit self, shift: Offset) { @moved = @moved.plus(shift) }
-
-fn Keynotes.pitch_of(self, note: Note) -> Offset? { @unmoved.get(note.key())?.plus(@moved) }
+pub fn Keynotes.move_by(edit self, shift: Offset) { @key.pitch = @key.pitch.plus(shift) }
 
 // The power of `factor` in a keynote's pitch, or none if it isn't one of these.
 pub spec fn Keynotes.power(self, keynote: PianoKey, factor: Factor) -> Int? {
-  unmoved = try @unmoved.get(keynote)
-  unmoved.power(factor) + @moved.power(factor)
+  (from, place) = (try @places.get(@key.note.key()), try @places.get(keynote))
+  @key.pitch.power(factor) + place.power(factor) - from.power(factor)
 }
 
-pub spec fn Keynotes.has(self, keynote: PianoKey) -> Bool { @unmoved.has(keynote) }
+pub spec fn Keynotes.has(self, keynote: PianoKey) -> Bool { @places.has(keynote) }
 
 // Whether the line is meant as a key line, even if it's miswritten.
 pub fn is_key_line(line: Line) -> Bool { line.is_meant_as("key") }
+
+pub fn read_key_line(line: Line) -> Note {
+  keynote_on(line)
+    else fail line.mistake("expected key and one note with no ~, such as key G or key F# minor")
+}
 
 // Returns none if the key line is miswritten.
 pub fn keynote_on(line: Line) -> Note? {
@@ -41,24 +65,16 @@ pub fn keynote_on(line: Line) -> Note? {
   }
 }
 
-// The key that a key line sets. `before` is the key as it stands, or none for the first key line.
-pub fn Key.set_by(line: Line, before: Key?, keynotes: Keynotes, ratios: RatioTable) -> Key {
-  note = keynote_on(line)
-    else fail line.mistake("expected key and one note with no ~, such as key G or key F# minor")
-
-  some(key) = before else return Key { note, pitch: Offset.zero() }
-  if keynotes.pitch_of(note) is some(pitch) { return Key { note, pitch } }
-  Key { note, pitch: key.pure_pitch(line, note, ratios) }
-}
-
 // The pitch at which a note on this line is pure above the keynote.
 pub fn Key.pure_pitch(self, line: Line, note: Note, ratios: RatioTable) -> Offset {
-  interval = Interval.between(@note, note)
-  pure = ratios.offset_of(interval) else fail line.mistake(
-    "the table has no ratio for {interval}, from the key {@note} up to {note}"
-  )
+  @pitch.plus(offset_above(@note, line, note, ratios))
+}
 
-  @pitch.plus(pure)
+fn offset_above(keynote: Note, line: Line, note: Note, ratios: RatioTable) -> read Offset {
+  interval = Interval.between(keynote, note)
+  ratios.offset_of(interval) else fail line.mistake(
+    "the table has no ratio for {interval}, from the key {keynote} up to {note}"
+  )
 }
 
 // What the key lines say, worked out from the piece alone.

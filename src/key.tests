@@ -1,3 +1,4 @@
+import ./choir { Choir }
 import ./source { Mistake }
 
 const miswritten = "expected key and one note with no ~, such as key G or key F# minor"
@@ -5,16 +6,14 @@ const miswritten = "expected key and one note with no ~, such as key G or key F#
 // The key after lines that are separated by commas, or what's wrong with one of them.
 fn final_key(lines: Str) -> Text {
   ratios = RatioTable.parse("M2 = 9/8\nd2 = 128/125\nM3 = 5/4\nP4 = 4/3\nP5 = 3/2")
-  var key: Key? = none, keynotes = Keynotes.new()
+  var choir = Choir.new()
   for text in lines.split_text(", ") {
     line = Line { number: 1, text }
     if not is_key_line(line) { return "a chord" }
-    next = Key.set_by(line, key, keynotes, ratios) catch Mistake(e) { return e.message }
-    keynotes.add(next)
-    key = next
+    choir.change_key(line, ratios) catch Mistake(e) { return e.message }
   }
 
-  key.map(last => "{last.note} {last.pitch.cents()}") else panic("there's always a line")
+  choir.key().map(last => "{last.note} {last.pitch.cents()}") else panic("there's always a line")
 }
 
 test final_key {

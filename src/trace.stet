@@ -158,7 +158,7 @@ fn Trace.sing(edit self, line: Line, chord: Chord, ratios: RatioTable) {
     after: @choir.tuning,
     slip: outcome.slip,
     conflicts: outcome.conflicts,
-    key: @choir.key,
+    key: @choir.key(),
     move: outcome.move,
   }
 
@@ -172,7 +172,7 @@ fn Trace.sing(edit self, line: Line, chord: Chord, ratios: RatioTable) {
     root: chord.root,
     drift: @choir.tuning.root,
     slip: outcome.slip,
-    key: @choir.key,
+    key: @choir.key(),
     tuned_from: outcome.tuned_from,
     is_flagged: not outcome.conflicts.is_empty(),
   }
@@ -184,6 +184,6 @@ fn Trace.sing(edit self, line: Line, chord: Chord, ratios: RatioTable) {
 
   if take outcome.move is some(move) { @moves.push(move) }
   @last_root = chord.root
-  @last_key = @choir.key
+  @last_key = @choir.key()
   @steps = proof_only(@steps + [step])
 }

@@ -5,8 +5,8 @@ part of trace
 spec fn Trace.has_followed(self, lines: [Line], ratios: RatioTable) -> Bool {
   opaque
   are_sung(lines, @steps, ratios)
-    and is_key_after(@choir.key, lines, @steps, ratios)
-    and are_keynotes_after(@choir.keynotes, lines, @steps, ratios)
+    and is_key_after(@choir.key(), lines, @steps, ratios)
+    and are_keynotes_after(@choir, lines, @steps, ratios)
     and @steps.is_empty() != has_chord(lines)
     and @choir.is_after_piano == ends_after_piano(lines)
     and @is_over(ratios.factors)
@@ -16,18 +16,13 @@ spec fn Trace.has_followed(self, lines: [Line], ratios: RatioTable) -> Bool {
 }
 
 // The keynotes are those that a key line can return to, each at the pitch that it would then have.
-spec fn are_keynotes_after(
-  keynotes: Keynotes,
-  lines: [Line],
-  steps: [Step],
-  ratios: RatioTable,
-) -> Bool {
+spec fn are_keynotes_after(choir: Choir, lines: [Line], steps: [Step], ratios: RatioTable) -> Bool {
   every keynote: PianoKey {
-    keynotes.has(keynote) == can_return_to(keynote, lines)
-      and (keynote_after(lines) is not none or not keynotes.has(keynote))
+    choir.knows(keynote) == can_return_to(keynote, lines)
+      and (keynote_after(lines) is not none or not choir.knows(keynote))
       and every factor: Factor {
         power = changed_by(lines, keynote, ratios, factor) + moved_since_piano(steps, factor)
-        (if keynotes.has(keynote) { keynotes.power(keynote, factor) == power })
+        (if choir.knows(keynote) { choir.keynote_power(keynote, factor) == power })
           and (power == 0 or (ratios.factors.has(factor) and keynote_after(lines) is not none))
       }
   }
@@ -35,52 +30,51 @@ spec fn are_keynotes_after(
 
 spec fn Trace.is_over(self, factors: [Factor]) -> Bool {
   @choir.tuning.is_over(factors)
-    and if @choir.key is some(key) { key.pitch.is_over(factors) } else { true }
+    and if @choir.key() is some(key) { key.pitch.is_over(factors) } else { true }
 }
 
-// The keynotes have the key as it stands, and each one that has been sung since the latest piano
-// line, changed by the moves after it.
+// The choir has each key that it has sung in since the latest piano line, changed by the moves
+// after it.
 spec fn Trace.remembers_keys(self) -> Bool {
-  key = @choir.key else return every step in @steps { step.key is none }
-  (every factor: Factor {
-    @choir.keynotes.power(key.note.key(), factor) == key.pitch.power(factor)
-  })
-    and every keynote: PianoKey, factor: Factor {
-      if not @choir.is_after_piano and pitch_with_moves(@steps, keynote, factor) is some(power) {
-        @choir.keynotes.power(keynote, factor) == power
-      }
+  if @choir.key() is none {
+    return every step in @steps { step.key is none }
+  }
+
+  every keynote: PianoKey, factor: Factor {
+    if not @choir.is_after_piano and pitch_with_moves(@steps, keynote, factor) is some(power) {
+      @choir.keynote_power(keynote, factor) == power
     }
+  }
 }
 
 // Key lines.
 
 spec fn Trace.can_change_key(self, line: Line, ratios: RatioTable) -> Bool {
   note = keynote_on(line) else return false
-  key = @choir.key else return @steps.is_empty()
-  @choir.keynotes.has(note.key()) or ratios.offset_of(Interval.between(key.note, note)) is not none
+  key = @choir.key() else return @steps.is_empty()
+  @choir.knows(note.key()) or ratios.offset_of(Interval.between(key.note, note)) is not none
 }
 
 spec fn Trace.has_changed_key(self, before: Trace, line: Line, ratios: RatioTable) -> Bool {
   identical(@steps, before.steps)
     and identical(@choir.tuning, before.choir.tuning)
     and @choir.is_after_piano == before.choir.is_after_piano
-    and @choir.key is some(to)
+    and @choir.key() is some(to)
     and keynote_on(line) == to.note
     and (every keynote: PianoKey {
-      @choir.keynotes.has(keynote)
-          == (keynote == to.note.key() or before.choir.keynotes.has(keynote))
+      @choir.knows(keynote) == (keynote == to.note.key() or before.choir.knows(keynote))
         and every factor: Factor {
-          @choir.keynotes.power(keynote, factor)
+          @choir.keynote_power(keynote, factor)
             == if keynote == to.note.key() {
               to.pitch.power(factor)
             } else {
-              before.choir.keynotes.power(keynote, factor)
+              before.choir.keynote_power(keynote, factor)
             }
         }
     })
-    and match before.choir.key {
-      some(_) if before.choir.keynotes.has(to.note.key()) => every factor: Factor {
-        before.choir.keynotes.power(to.note.key(), factor) == to.pitch.power(factor)
+    and match before.choir.key() {
+      some(_) if before.choir.knows(to.note.key()) => every factor: Factor {
+        before.choir.keynote_power(to.note.key(), factor) == to.pitch.power(factor)
       }
       some(from) => from.is_pure(to.note, to.pitch, ratios)
       none => every factor: Factor { to.pitch.power(factor) == 0 }
@@ -100,10 +94,10 @@ proof fn key_line_is_followed(
 
   lines = earlier + [line]
   prove lines[..lines.size - 1] == earlier
-  prove before.choir.key?.note == keynote_after(earlier)
+  prove before.choir.key()?.note == keynote_after(earlier)
   prove not is_wrong_key_line(earlier, line, ratios)
   prove are_sung(lines, after.steps, ratios)
-  prove is_key_after(after.choir.key, lines, after.steps, ratios)
+  prove is_key_after(after.choir.key(), lines, after.steps, ratios)
   prove every key: PianoKey {
     is_sounding(key, lines, ratios) == is_sounding(key, earlier, ratios)
   }
@@ -115,7 +109,7 @@ spec fn Trace.has_heard_piano(self, before: Trace) -> Bool {
   identical(@steps, before.steps)
     and identical(@choir.tuning, before.choir.tuning)
     and @choir.is_after_piano
-    and identical(@choir.key, before.choir.key)
+    and identical(@choir.key(), before.choir.key())
     and identical(@choir.keynotes, before.choir.keynotes)
 }
 
@@ -136,7 +130,7 @@ proof fn piano_line_is_followed(
 
 spec fn Trace.can_sing(self, chord: Chord, ratios: RatioTable) -> Bool {
   if @choir.is_after_piano and chord.first_held() is not none { return false }
-  @choir.tuning.can_hold(chord) and match @choir.key {
+  @choir.tuning.can_hold(chord) and match @choir.key() {
     some(key) => ratios.offset_of(Interval.between(key.note, chord.root)) is not none
     none => true
   }
@@ -150,9 +144,9 @@ spec fn Trace.has_sung(self, before: Trace, line: Line, chord: Chord, ratios: Ra
     and step.is_after_piano == before.choir.is_after_piano
     and not @choir.is_after_piano
     and identical(step.before, before.choir.tuning)
-    and identical(step.key, @choir.key)
-    and step.follows_key(before.choir.key, ratios)
-    and step.carries(before.choir.keynotes, @choir.keynotes)
+    and identical(step.key, @choir.key())
+    and step.follows_key(before.choir.key(), ratios)
+    and step.carries(before.choir, @choir)
     and step.after.is_over(ratios.factors)
     and step.free_root.is_over(ratios.factors)
     and are_true_to_pitch(step.conflicts, step.before, step.chord, ratios.factors)
@@ -175,15 +169,15 @@ spec fn Step.follows_key(self, before: Key?, ratios: RatioTable) -> Bool {
 }
 
 // The step's move takes every keynote with it. After a piano line, only the step's own is left.
-spec fn Step.carries(self, before: Keynotes, after: Keynotes) -> Bool {
+spec fn Step.carries(self, before: Choir, after: Choir) -> Bool {
   every keynote: PianoKey {
     if @is_after_piano and @key is some(key) {
-      after.has(keynote) == (keynote == key.note.key())
-        and every factor: Factor { (after.power(keynote, factor) else 0) == 0 }
+      after.knows(keynote) == (keynote == key.note.key())
+        and every factor: Factor { (after.keynote_power(keynote, factor) else 0) == 0 }
     } else {
-      after.has(keynote) == before.has(keynote) and every factor: Factor {
-        if before.power(keynote, factor) is some(power) {
-          after.power(keynote, factor) == power + (@move?.shift.power(factor) else 0)
+      after.knows(keynote) == before.knows(keynote) and every factor: Factor {
+        if before.keynote_power(keynote, factor) is some(power) {
+          after.keynote_power(keynote, factor) == power + (@move?.shift.power(factor) else 0)
         }
       }
     }
@@ -204,11 +198,9 @@ proof fn chord_is_followed(
   claim after.has_followed(earlier + [line], ratios)
 
   (lines, step) = (earlier + [line], after.steps[before.steps.size])
-  step_is_sung(step, before.choir.key, line, ratios)
-  key_is_moved(step, before.choir.key, before.steps, earlier, line, ratios)
-  keynotes_are_moved(
-    step, before.choir.keynotes, after.choir.keynotes, before.steps, earlier, line, ratios,
-  )
+  step_is_sung(step, before.choir.key(), line, ratios)
+  key_is_moved(step, before.choir.key(), before.steps, earlier, line, ratios)
+  keynotes_are_moved(step, before.choir, after.choir, before.steps, earlier, line, ratios)
 }
 
 // Comparing the two roots' powers is as good as comparing their pitches.
@@ -243,8 +235,8 @@ proof fn key_is_moved(
 // It changes every other keynote by as much.
 proof fn keynotes_are_moved(
   step: Step,
-  before: Keynotes,
-  after: Keynotes,
+  before: Choir,
+  after: Choir,
   steps: [Step],
   earlier: [Line],
   line: Line,
