@@ -1,13 +1,14 @@
 // What the choir does at each kind of line: a chord, a key line or a piano line.
 import ./chord { Chord }
 import ./conflicts { Conflict, find_conflicts }
-import ./key { Key, Keynotes, read_key_line }
+import ./key { Key, Keynotes }
 import ./notation { Note, PianoKey }
 import ./offset { Offset }
+import ./piece { check_piano_line, read_key_line }
 import ./ratios { RatioTable }
 import ./source { Line }
-import ./tuning { Tuning }
-import ./factors
+import ./tuning { NotSounding, Tuning }
+import ./factors { Factor }
 
 // All that the choir carries from one line to the next.
 pub type Choir {
@@ -45,8 +46,7 @@ pub fn Choir.sing(edit self, line: Line, chord: Chord, ratios: RatioTable) -> Ou
 
   tuned_from = @tuned_from(chord)
   free_root = @free_root(line, chord.root, ratios)
-  conflicts = find_conflicts(@tuning, chord)
-  @tuning = @tuning.next(chord, free_root)
+  conflicts = @tune(line, chord, free_root)
   @is_after_piano = false
 
   move = @move_key(line, chord, free_root)
@@ -69,6 +69,22 @@ fn Choir.tuned_from(self, chord: Chord) -> TunedFrom {
 fn Choir.free_root(self, line: Line, root: Note, ratios: RatioTable) -> Offset {
   if @key() is some(key) { return key.pure_pitch(line, root, ratios) }
   if @is_after_piano { Offset.zero() } else { @tuning.root }
+}
+
+// Returns the pairs of held notes that disagree.
+fn Choir.tune(edit self, line: Line, chord: Chord, free_root: Offset) -> List<Conflict> {
+  (conflicts, tuning) = {
+    (find_conflicts(@tuning, chord), @tuning.next(chord, free_root))
+  } catch NotSounding { note } {
+    if not @has_begun() {
+      fail line.mistake("{note} can't be held into the first chord")
+    }
+
+    fail line.mistake("{note} is held, but the chord before doesn't have it")
+  }
+
+  @tuning = tuning
+  conflicts
 }
 
 // If a held note has put the root anywhere but at `free_root`, the keynote moves with it.
@@ -102,7 +118,7 @@ pub fn Choir.change_key(edit self, line: Line, ratios: RatioTable) {
 }
 
 // The power of `factor` in the pitch that a key line would return to, if it can.
-pub spec fn Choir.keynote_power(self, keynote: PianoKey, factor: factors.Factor) -> Int? {
+pub spec fn Choir.keynote_power(self, keynote: PianoKey, factor: Factor) -> Int? {
   (try @keynotes).power(keynote, factor)
 }
 
@@ -113,7 +129,8 @@ pub spec fn Choir.knows(self, keynote: PianoKey) -> Bool {
 // Piano lines.
 
 // The pitch isn't taken until the next chord, since key lines may come first, or no chord at all.
-pub fn Choir.hear_piano(edit self) {
+pub fn Choir.hear_piano(edit self, line: Line) {
+  check_piano_line(line)
   @latest_drifts.clear()
   @is_after_piano = true
 }

@@ -9,7 +9,6 @@ fn final_key(lines: Str) -> Text {
   var choir = Choir.new()
   for text in lines.split_text(", ") {
     line = Line { number: 1, text }
-    if not is_key_line(line) { return "a chord" }
     choir.change_key(line, ratios) catch Mistake(e) { return e.message }
   }
 
@@ -49,9 +48,4 @@ test "a key line of any other form is a mistake" {
   )
 
   expect final_key(line) == miswritten
-}
-
-test "a line with a colon or another first word isn't a key line" {
-  line = each("key change: G B", "key G: G B", "bar 9: key G", "key G:", "keys C", "C key", "keé")
-  expect final_key(line) == "a chord"
 }

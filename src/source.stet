@@ -11,14 +11,6 @@ pub data Mistake { line: Int, message: Text }
 
 pub fn Line.mistake(self, take message: Text) -> Mistake { Mistake { line: @number, message } }
 
-// Whether the line's first word is `keyword`, in capitals or not. One with a colon is a chord.
-pub fn Line.is_meant_as(self, keyword: Str) -> Bool {
-  // Most lines are chords, and needn't be split into words here.
-  @text.first_bytes(keyword.size).equals_no_case_ascii(keyword)
-    and not @text.has(':')
-    and unicode.words(@text).first()?.size == keyword.size
-}
-
 // The lines that have more than space and a comment, up to the first that can't be read. Its
 // mistake is kept for last, since one of the lines above it may have a mistake too.
 pub data Source { lines: List<Line>, unreadable: Mistake? }

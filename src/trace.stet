@@ -9,13 +9,10 @@ import ./conflicts {
   Conflict, are_true_to_pitch, find_conflicts, flagged_exactly_when_pitches_disagree,
 }
 import ./factors { Factor }
-import ./key {
-  Key, Keynotes, can_return_to, change_of_key, keynote_on, changed_by, has_chord, is_key_line,
-  is_wrong_key_line, keynote_after,
-}
+import ./key { Key, can_return_to, changed_by, is_wrong_key_line }
 import ./notation { Interval, Note, PianoKey }
 import ./offset { Offset, same_exactly_when_equal }
-import ./piano { ends_after_piano, is_piano_line }
+import ./piece { ends_after_piano, has_chord, keynote_after, keynote_on, kind_of }
 import ./ratios { RatioTable }
 import ./row { Row, Table }
 import ./source { Line, Mistake, Source }
@@ -44,30 +41,21 @@ pub fn Trace.of(source: Source, ratios: RatioTable) -> Trace {
       has_mistake_on(line.number, source.lines, ratios)
     }
 
-    if is_key_line(line) {
-      trace.change_key(line, ratios)
-      proof key_line_is_followed(before, trace, earlier, line, ratios)
-      continue
+    match kind_of(line) {
+      :chord => {
+        chord = Chord.parse(line, ratios)
+        trace.sing(line, chord, ratios)
+        proof chord_is_followed(before, trace, earlier, line, chord, ratios)
+      }
+      :key => {
+        trace.change_key(line, ratios)
+        proof key_line_is_followed(before, trace, earlier, line, ratios)
+      }
+      :piano => {
+        trace.hear_piano(line)
+        proof piano_line_is_followed(before, trace, earlier, line, ratios)
+      }
     }
-
-    if is_piano_line(line) {
-      trace.hear_piano(line)
-      proof piano_line_is_followed(before, trace, earlier, line, ratios)
-      continue
-    }
-
-    chord = Chord.parse(line, ratios)
-    trace.sing(line, chord, ratios) catch NotSounding { note } {
-      fail line.mistake(
-        if trace.last_root is none {
-          "{note} can't be held into the first chord"
-        } else {
-          "{note} is held, but the chord before doesn't have it"
-        }
-      )
-    }
-
-    proof chord_is_followed(before, trace, earlier, line, chord, ratios)
   }
 
   if source.unreadable is some(mistake) { fail mistake }
@@ -134,11 +122,7 @@ fn Trace.hear_piano(edit self, line: Line) {
   claim if succeeds { @has_heard_piano(old self) }
   claim if fails Mistake(mistake) { mistake.line == line.number }
 
-  if line.text != "piano" {
-    fail line.mistake("expected piano alone on its line, in lower case")
-  }
-
-  @choir.hear_piano()
+  @choir.hear_piano(line)
 }
 
 fn Trace.sing(edit self, line: Line, chord: Chord, ratios: RatioTable) {

@@ -88,7 +88,7 @@ proof fn key_line_is_followed(
   line: Line,
   ratios: RatioTable,
 ) {
-  require before.has_followed(earlier, ratios), is_key_line(line)
+  require before.has_followed(earlier, ratios), kind_of(line) is :key
   require before.can_change_key(line, ratios), after.has_changed_key(before, line, ratios)
   claim after.has_followed(earlier + [line], ratios)
 
@@ -121,7 +121,7 @@ proof fn piano_line_is_followed(
   line: Line,
   ratios: RatioTable,
 ) {
-  require before.has_followed(earlier, ratios), not is_key_line(line), is_piano_line(line)
+  require before.has_followed(earlier, ratios), kind_of(line) is :piano
   require line.text == "piano", after.has_heard_piano(before)
   claim after.has_followed(earlier + [line], ratios)
 }
@@ -192,7 +192,7 @@ proof fn chord_is_followed(
   chord: Chord,
   ratios: RatioTable,
 ) {
-  require before.has_followed(earlier, ratios), not is_key_line(line), not is_piano_line(line)
+  require before.has_followed(earlier, ratios), kind_of(line) is :chord
   require Chord.parse(line, ratios) returns parsed and identical(chord, parsed)
   require before.can_sing(chord, ratios), after.has_sung(before, line, chord, ratios)
   claim after.has_followed(earlier + [line], ratios)
@@ -226,7 +226,7 @@ proof fn key_is_moved(
   ratios: RatioTable,
 ) {
   require step.is_tuned(), step.follows_key(before, ratios)
-  require not is_key_line(line), not is_piano_line(line)
+  require kind_of(line) is :chord
   require is_key_after(before, earlier, steps, ratios)
   require step.is_after_piano == ends_after_piano(earlier)
   claim is_key_after(step.key, earlier + [line], steps + [step], ratios)
@@ -243,7 +243,7 @@ proof fn keynotes_are_moved(
   ratios: RatioTable,
 ) {
   require step.carries(before, after), step.heeds_piano()
-  require not is_key_line(line), not is_piano_line(line)
+  require kind_of(line) is :chord
   require are_keynotes_after(before, earlier, steps, ratios)
   require step.is_after_piano == ends_after_piano(earlier), step.key?.note == keynote_after(earlier)
   require if step.move is some(move) { step.key is not none and move.shift.is_over(ratios.factors) }
@@ -255,9 +255,9 @@ proof fn keynotes_are_moved(
 proof fn refusal_is_a_mistake(trace: Trace, earlier: [Line], line: Line, ratios: RatioTable) {
   require trace.has_followed(earlier, ratios)
   claim has_mistake(earlier, line, ratios)
-    or if is_key_line(line) {
+    or if kind_of(line) is :key {
       trace.can_change_key(line, ratios)
-    } else if is_piano_line(line) {
+    } else if kind_of(line) is :piano {
       line.text == "piano"
     } else {
       Chord.parse(line, ratios) returns chord and trace.can_sing(chord, ratios)

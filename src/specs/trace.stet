@@ -178,20 +178,16 @@ spec fn is_key_after(key: Key?, lines: [Line], steps: [Step], ratios: RatioTable
 spec fn are_sung(lines: [Line], steps: [Step], ratios: RatioTable) -> Bool {
   line = lines.last() else return steps.is_empty()
   earlier = lines[..lines.size - 1]
-  if is_key_line(line) {
-    return not is_wrong_key_line(earlier, line, ratios) and are_sung(earlier, steps, ratios)
+  match kind_of(line) {
+    :chord => steps.last() is some(step)
+      and step.sings(line, ratios)
+      and step.is_after_piano == ends_after_piano(earlier)
+      and step.keeps_to_key(ratios)
+      and is_key_after(step.key, lines, steps, ratios)
+      and are_sung(earlier, steps[..steps.size - 1], ratios)
+    :key => not is_wrong_key_line(earlier, line, ratios) and are_sung(earlier, steps, ratios)
+    :piano => line.text == "piano" and are_sung(earlier, steps, ratios)
   }
-
-  if is_piano_line(line) {
-    return line.text == "piano" and are_sung(earlier, steps, ratios)
-  }
-
-  steps.last() is some(step)
-    and step.sings(line, ratios)
-    and step.is_after_piano == ends_after_piano(earlier)
-    and step.keeps_to_key(ratios)
-    and is_key_after(step.key, lines, steps, ratios)
-    and are_sung(earlier, steps[..steps.size - 1], ratios)
 }
 
 // Mistakes.
@@ -199,9 +195,7 @@ spec fn are_sung(lines: [Line], steps: [Step], ratios: RatioTable) -> Bool {
 // The last chord among these lines has a note on this key.
 spec fn is_sounding(key: PianoKey, lines: [Line], ratios: RatioTable) -> Bool {
   last = lines.last() else return false
-  if is_key_line(last) or is_piano_line(last) {
-    return is_sounding(key, lines[..lines.size - 1], ratios)
-  }
+  if kind_of(last) is not :chord { return is_sounding(key, lines[..lines.size - 1], ratios) }
 
   Chord.parse(last, ratios) returns chord and any part in chord.parts { part.note.key() == key }
 }
@@ -213,11 +207,17 @@ spec fn has_mistake_on(number: Int, lines: [Line], ratios: RatioTable) -> Bool {
   }
 }
 
-// The line is a wrong key line or piano line or isn't a chord, the table can't place its root in
-// the key, or it holds a note across a piano line or that the chord before doesn't have.
 spec fn has_mistake(earlier: [Line], line: Line, ratios: RatioTable) -> Bool {
-  if is_key_line(line) { return is_wrong_key_line(earlier, line, ratios) }
-  if is_piano_line(line) { return line.text != "piano" }
+  match kind_of(line) {
+    :chord => is_wrong_chord(earlier, line, ratios)
+    :key => is_wrong_key_line(earlier, line, ratios)
+    :piano => line.text != "piano"
+  }
+}
+
+// The chord is miswritten, the table can't place its root in the key, or it holds a note across a
+// piano line or that the chord before doesn't have.
+spec fn is_wrong_chord(earlier: [Line], line: Line, ratios: RatioTable) -> Bool {
   if Chord.parse(line, ratios) returns chord {
     (keynote_after(earlier) is some(keynote)
         and ratios.offset_of(Interval.between(keynote, chord.root)) is none)
