@@ -51,7 +51,7 @@ pub fn Choir.sing(edit self, line: Line, chord: Chord, ratios: RatioTable) -> Ou
 
   move = @move_key(line, chord, free_root)
   slip = @slip(chord.root)
-  @latest_drifts[chord.root.key()] = @tuning.root
+  @latest_drifts[chord.root.piano_key()] = @tuning.root
   Outcome { tuned_from, free_root, slip, move, conflicts }
 }
 
@@ -101,7 +101,7 @@ fn Choir.move_key(edit self, line: Line, chord: Chord, free_root: Offset) -> Mov
 // How far the root has moved since the last chord on it. Part of a drift is just that pure
 // intervals aren't the piano's, and comes back by itself. A slip is pitch that was lost or gained.
 fn Choir.slip(self, root: Note) -> Offset? {
-  @tuning.root.minus(try @latest_drifts.get(root.key()))
+  @tuning.root.minus(try @latest_drifts.get(root.piano_key()))
 }
 
 // Key lines.

@@ -13,10 +13,12 @@ pub data Part { note: Note, is_held: Bool, pure: Offset }
 pub type Chord { pub readonly label: Text, pub readonly root: Note, pub readonly parts: List<Part> }
   claim are_distinct(@parts) and starts_with_root(@parts, @root)
 
-// No key is listed twice, so each has one pitch.
+// No piano key is listed twice, so each has one pitch.
 spec fn are_distinct(parts: [Part]) -> Bool {
   every later in 0..parts.size {
-    every earlier in 0..later { parts[earlier].note.key() != parts[later].note.key() }
+    every earlier in 0..later {
+      parts[earlier].note.piano_key() != parts[later].note.piano_key()
+    }
   }
 }
 
@@ -118,15 +120,15 @@ spec fn holds_first_as_marked(parts: [Part], words: [Str]) -> Bool {
   }
 }
 
-// Every word is a note whose interval is in the table, and no key is spelled in two ways. A note on
-// its own has to be held.
+// Every word is a note whose interval is in the table, and no piano key is spelled in two ways. A
+// note on its own has to be held.
 spec fn is_chord(words: [Str], ratios: RatioTable) -> Bool {
   if words is [only] and not only.starts_with("~") { return false }
   words.size > 0 and note_in(words[0]) is some(root) and every word in words {
     note_in(word) is some(note)
       and ratios.offset_of(Interval.between(root, note)) is not none
       and every other in words {
-        if note_in(other) is some(twin) and twin.key() == note.key() { twin == note }
+        if note_in(other) is some(twin) and twin.piano_key() == note.piano_key() { twin == note }
       }
   }
 }
@@ -156,7 +158,7 @@ fn parse_note(line: Line, word: Str) -> Note {
 // part tunes the chord, so the root stays first, and the other held parts go in the order of their
 // first ~.
 fn add_part(edit parts: List<Part>, line: Line, take part: Part) {
-  if parts.find_where(other => other.note.key() == part.note.key()) is some(at) {
+  if parts.find_where(other => other.note.piano_key() == part.note.piano_key()) is some(at) {
     if parts[at].note != part.note {
       fail line.mistake("{parts[at].note} and {part.note} are one key, so spell them alike")
     }

@@ -70,8 +70,8 @@ fn conflict_between(before: Tuning, chord: Chord, first: Size, second: Size) -> 
 
 // How much further apart two parts already sound than the new chord needs, in powers of `factor`.
 spec fn misfit(before: Tuning, first: Part, second: Part, factor: Factor) -> Int {
-  sounding = (before.pitches.get(first.note.key())?.power(factor) else 0)
-    - (before.pitches.get(second.note.key())?.power(factor) else 0)
+  sounding = (before.pitches.get(first.note.piano_key())?.power(factor) else 0)
+    - (before.pitches.get(second.note.piano_key())?.power(factor) else 0)
   sounding - (first.pure.power(factor) - second.pure.power(factor))
 }
 
@@ -127,7 +127,7 @@ pub proof fn flagged_exactly_when_impure(
 
 // Where a held part puts the root, as a pitch and not as powers.
 spec fn demanded_root(before: Tuning, part: Part, factors: [Factor]) -> Distance {
-  pitch = before.pitches.get(part.note.key()) else return Distance.zero()
+  pitch = before.pitches.get(part.note.piano_key()) else return Distance.zero()
   pitch.distance(factors).minus(part.pure.distance(factors))
 }
 

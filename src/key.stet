@@ -20,23 +20,23 @@ pub type Keynotes {
   pub readonly key: Key,
   places: Map<PianoKey, Offset>,  // how far the key lines put each from the one that the piano gave
 }
-  claim @places.has(@key.note.key())
+  claim @places.has(@key.note.piano_key())
 
 pub fn Keynotes.from_piano(note: Note) -> Keynotes {
   var places = Map<PianoKey, Offset>()
-  places[note.key()] = Offset.zero()
+  places[note.piano_key()] = Offset.zero()
   Keynotes { key: Key { note, pitch: Offset.zero() }, places }
 }
 
 // A keynote that comes back has its earlier place. Any other is pure above the one before it.
 pub fn Keynotes.change_to(edit self, line: Line, note: Note, ratios: RatioTable) {
-  from = @places[@key.note.key()]
-  if @places.get(note.key()) is some(place) {
+  from = @places[@key.note.piano_key()]
+  if @places.get(note.piano_key()) is some(place) {
     @key = Key { note, pitch: @key.pitch.plus(place.minus(from)) }
   } else {
     pure = offset_above(@key.note, line, note, ratios)
     @key = Key { note, pitch: @key.pitch.plus(pure) }
-    @places[note.key()] = from.plus(pure)
+    @places[note.piano_key()] = from.plus(pure)
   }
 }
 
@@ -44,7 +44,7 @@ pub fn Keynotes.move_by(edit self, shift: Offset) { @key.pitch = @key.pitch.plus
 
 // The power of `factor` in a keynote's pitch, or none if it isn't one of these.
 pub spec fn Keynotes.power(self, keynote: PianoKey, factor: Factor) -> Int? {
-  (from, place) = (try @places.get(@key.note.key()), try @places.get(keynote))
+  (from, place) = (try @places.get(@key.note.piano_key()), try @places.get(keynote))
   @key.pitch.power(factor) + place.power(factor) - from.power(factor)
 }
 

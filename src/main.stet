@@ -2,7 +2,7 @@ import cli
 import io
 import system
 import ./ratios { RatioTable }
-import ./report { NoChords, trace_piece }
+import ./report { NoChords, report_on }
 import ./source { Mistake }
 
 // Predicts how far a purely tuned choir drifts from the piano, in cents, at the root of each chord.
@@ -45,7 +45,7 @@ fn run(options: Options) {
 
   piece = read_all(options.piece.path())
   piece_name = if options.piece.file() is some(file) { "{file}" } else { "standard input" }
-  report = trace_piece(piece, ratios) catch e {
+  report = report_on(piece, ratios) catch e {
     fail match e {
       Mistake(mistake) => mistake_in(piece_name, mistake)
       NoChords(_) => Failure.mistake("{piece_name}: there are no chords")

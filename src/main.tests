@@ -47,7 +47,8 @@ test "a chord with nothing held keeps the drift" with scenarios {
   })
 }
 
-test "a slip is measured from the last chord on the same key, however it's spelled" with scenarios {
+test "a slip is measured from the last root on the same piano key, however it's spelled"
+    with scenarios {
   with_tool(() => {
     expect run_command("just -", input: "Ab C\n~C E\n~E G#\n~G# B#\n~Ab C") == printed("""
       line  label  root   drift    slip  tuned from

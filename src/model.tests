@@ -283,8 +283,8 @@ pub fn write_out(piece: ModelPiece, kinds: Cues) -> List<Written> {
   chords
 }
 
-fn spelling_of(key: Int, pick: Int) -> Int {
-  spellings = [key, key + 12, key + 24].filter(note => note <= 34)
+fn spelling_of(piano_key: Int, pick: Int) -> Int {
+  spellings = [piano_key, piano_key + 12, piano_key + 24].filter(note => note <= 34)
   spellings[pick % spellings.size]
 }
 
@@ -292,8 +292,8 @@ fn choose_word(voice: Voice, before: [Word], so_far: [Word]) -> Word {
   match voice {
     :fresh(note) => Word { note, holds: false }
     :held(pick, spelling) if not before.is_empty() => {
-      key = before[Int(pick) % before.size].note % 12
-      Word { note: spelling_of(key, Int(spelling)), holds: true }
+      piano_key = before[Int(pick) % before.size].note % 12
+      Word { note: spelling_of(piano_key, Int(spelling)), holds: true }
     }
     :doubled(pick, holds) if not so_far.is_empty() => {
       note = so_far[Int(pick) % so_far.size].note

@@ -41,7 +41,7 @@ pub fn Note.parse(name: Str) -> Note? {
   Note { letter, sharps }
 }
 
-pub fn Note.key(self) -> PianoKey { (@letter.semitones_above_c + @sharps).floor_mod(12) }
+pub fn Note.piano_key(self) -> PianoKey { (@letter.semitones_above_c + @sharps).floor_mod(12) }
 
 // An interval's number as musicians count it, from 1 for a unison to 15 for two octaves.
 pub type Degree = Int where 1 <= it <= 15
@@ -114,8 +114,8 @@ pub fn Interval.simple(self) -> Interval {
 
 // The simple interval from `root` up to `note`.
 pub fn Interval.between(root: Note, note: Note) -> Interval {
-  // On the piano, that interval above the root is the note's key.
-  claim (root.key() + result.on_the_piano()).floor_mod(12) == note.key()
+  // On the piano, that interval above the root is the note's piano key.
+  claim (root.piano_key() + result.on_the_piano()).floor_mod(12) == note.piano_key()
 
   // It spans the letters between them, and has no octave hidden in its degree or its width.
   claim (Int(root.letter) + result.degree - 1) % 7 == Int(note.letter)

@@ -42,9 +42,9 @@ test "a name that isn't a note is refused" {
   expect Note.parse(each("", "H", "c", "C4", "Cm", "C#b", "C###", "♭")) is none
 }
 
-test "two spellings of one key" {
+test "two spellings of one piano key" {
   (first, second) = each(("G#", "Ab"), ("B#", "C"), ("Cb", "B"), ("F♯", "G♭"), ("F##", "Abb"))
-  expect note(first).key() == note(second).key()
+  expect note(first).piano_key() == note(second).piano_key()
 }
 
 test "names read back as they're written" (root: Note, above: Note) {
@@ -53,10 +53,11 @@ test "names read back as they're written" (root: Note, above: Note) {
   expect Interval.parse("{interval}") == interval
 }
 
-// The claims about chords rely on these names and keys, so every one of them is tried.
+// The claims about chords rely on these names and piano keys, so every one of them is tried.
 test "every note and interval agrees with the line of fifths" {
   for root in 0..=34 {
-    expect note(model.note_name(root)).key() == (7 * (root - 15)).floor_mod(12)  // C is at 15.
+    // C is at 15.
+    expect note(model.note_name(root)).piano_key() == (7 * (root - 15)).floor_mod(12)
     for above in 0..=34 {
       interval = Interval.between(note(model.note_name(root)), note(model.note_name(above)))
       expect "{interval}" == model.interval_name(above - root)

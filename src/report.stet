@@ -10,7 +10,7 @@ import ./trace { FlaggedChord, Trace }
 
 pub data NoChords {}
 
-pub fn trace_piece(piece: [u8], ratios: RatioTable) -> Text {
+pub fn report_on(piece: [u8], ratios: RatioTable) -> Text {
   describe(Trace.of(Source.of(piece), ratios))
 }
 
@@ -44,7 +44,7 @@ fn list_moves(edit report: Text, moves: [Move]) {
 }
 
 fn total_of(moves: [Move]) -> Offset {
-  claim every factor: Factor { result.power(factor) == moved_by(moves, factor) }
+  claim every factor: Factor { result.power(factor) == total_shift(moves, factor) }
 
   var total = Offset.zero()
   for move in moves { total = total.plus(move.shift) }
@@ -52,9 +52,9 @@ fn total_of(moves: [Move]) -> Offset {
   total
 }
 
-spec fn moved_by(moves: [Move], factor: Factor) -> Int {
+spec fn total_shift(moves: [Move], factor: Factor) -> Int {
   last = moves.last() else return 0
-  moved_by(moves[..moves.size - 1], factor) + last.shift.power(factor)
+  total_shift(moves[..moves.size - 1], factor) + last.shift.power(factor)
 }
 
 fn list_conflicts(edit report: Text, flagged: [FlaggedChord]) {

@@ -19,7 +19,7 @@ fn check_reports(bends: [Bend], pieces: Pieces) {
   for piece in pieces {
     for cues in Cues.all {
       chords = model.write_out(piece, cues)
-      expect trace_piece(piece_file(chords), ratios) == model.report(table, chords)
+      expect report_on(piece_file(chords), ratios) == model.report(table, chords)
     }
   }
 }
@@ -39,7 +39,7 @@ test "so it does with small terms" (bends: [Bend; 69], pieces: Pieces) {
 
 // The report, or the mistake with its line.
 fn outcome(table: [u8], piece: [u8]) -> Text {
-  trace_piece(piece, RatioTable.parse(table)) catch Mistake(e) { "{e.line}: {e.message}" }
+  report_on(piece, RatioTable.parse(table)) catch Mistake(e) { "{e.line}: {e.message}" }
 }
 
 type TablePlace = Int where -34 <= it <= 34

@@ -9,7 +9,7 @@ import ./conflicts {
   Conflict, are_true_to_pitch, find_conflicts, flagged_exactly_when_pitches_disagree,
 }
 import ./factors { Factor }
-import ./key { Key, can_return_to, changed_by, is_wrong_key_line }
+import ./key { Key, can_return_to, place_from_key_lines, is_wrong_key_line }
 import ./notation { Interval, Note, PianoKey }
 import ./offset { Offset, same_exactly_when_equal }
 import ./piece { ends_after_piano, has_chord, keynote_after, keynote_on, kind_of }
@@ -96,13 +96,13 @@ pub type Trace {
   claim @table.rows().size == @steps.size
     and every at, step in @steps { step.is_shown_by(@table.rows()[at]) }
 
-  // Slips are measured from the latest chord on each key, but never across a piano line.
+  // Slips are measured from the latest root on each piano key, but never across a piano line.
   claim every at, step in @steps { step.has_slip_since(@steps[..at]) }
-  claim every key: PianoKey {
+  claim every piano_key: PianoKey {
     if @choir.is_after_piano {
-      not @choir.latest_drifts.has(key)
+      not @choir.latest_drifts.has(piano_key)
     } else {
-      identical(@choir.latest_drifts.get(key), latest_drift(@steps, key))
+      identical(@choir.latest_drifts.get(piano_key), latest_drift(@steps, piano_key))
     }
   }
 

@@ -4,8 +4,8 @@ import ./factors { Factor }
 import ./notation { Note, PianoKey }
 import ./offset { Offset, distances_add }
 
-// How far a chord's root and each of its notes are from the piano. Notes go by their key, so that a
-// G# can be held as an Ab.
+// How far a chord's root and each of its notes are from the piano. Notes go by their piano key, so
+// that a G# can be held as an Ab.
 pub data Tuning { root: Offset, pitches: Map<PianoKey, Offset> }
 
 // A note is marked as held, but the chord before doesn't have it.
@@ -16,20 +16,20 @@ pub fn Tuning.start() -> Tuning { Tuning { root: Offset.zero(), pitches: Map() }
 
 // The part is sounding at exactly the table's ratio above `root`.
 pub spec fn Tuning.is_pure(self, part: Part, root: Offset) -> Bool {
-  @pitches.get(part.note.key()) is some(pitch) and every factor: Factor {
+  @pitches.get(part.note.piano_key()) is some(pitch) and every factor: Factor {
     pitch.power(factor) == root.power(factor) + part.pure.power(factor)
   }
 }
 
 // The chord's root is sounding at exactly `root`.
 pub spec fn Tuning.sounds_root_of(self, chord: Chord) -> Bool {
-  @pitches.get(chord.root.key()) is some(sung)
+  @pitches.get(chord.root.piano_key()) is some(sung)
     and every factor: Factor { sung.power(factor) == @root.power(factor) }
 }
 
 // Each note that the next chord holds is sounding.
 pub spec fn Tuning.can_hold(self, chord: Chord) -> Bool {
-  every part in chord.parts { not part.is_held or @pitches.has(part.note.key()) }
+  every part in chord.parts { not part.is_held or @pitches.has(part.note.piano_key()) }
 }
 
 pub spec fn Tuning.is_over(self, factors: [Factor]) -> Bool {
@@ -37,7 +37,7 @@ pub spec fn Tuning.is_over(self, factors: [Factor]) -> Bool {
 }
 
 fn Tuning.pitch_of(self, note: Note) -> read Offset {
-  @pitches.get(note.key()) else fail NotSounding { note }
+  @pitches.get(note.piano_key()) else fail NotSounding { note }
 }
 
 // The tuning of the next chord's root at which a part that's held into it would be pure.
@@ -51,7 +51,7 @@ pub fn Tuning.next(self, chord: Chord, free_root: Offset) -> Tuning {
   claim if succeeds {
     every part in chord.parts {
       if part.is_held {
-        identical(result.pitches.get(part.note.key()), @pitches.get(part.note.key()))
+        identical(result.pitches.get(part.note.piano_key()), @pitches.get(part.note.piano_key()))
       } else {
         result.is_pure(part, result.root)
       }
@@ -71,13 +71,15 @@ pub fn Tuning.next(self, chord: Chord, free_root: Offset) -> Tuning {
 
   // Only this chord's notes can be held into the next.
   claim if succeeds {
-    every key, _ in result.pitches { chord.parts.any(part => part.note.key() == key) }
+    every piano_key, _ in result.pitches {
+      chord.parts.any(part => part.note.piano_key() == piano_key)
+    }
   }
 
   root = if chord.first_held() is some(part) { @root_demanded_by(part) } else { copy free_root }
   var pitches = Map<PianoKey, Offset>()
   for part in chord.parts {
-    pitches[part.note.key()] = if part.is_held {
+    pitches[part.note.piano_key()] = if part.is_held {
       @pitch_of(part.note)
     } else {
       root.plus(part.pure)
@@ -103,8 +105,8 @@ pub proof fn next_keeps_factors(
 // A part that's pure in its powers sounds at the root's pitch plus its interval.
 pub proof fn pure_in_pitch(tuning: Tuning, part: Part, factors: [Factor]) {
   require tuning.is_pure(part, tuning.root)
-  claim tuning.pitches[part.note.key()].distance(factors)
+  claim tuning.pitches[part.note.piano_key()].distance(factors)
     .is_same(tuning.root.distance(factors).plus(part.pure.distance(factors)))
 
-  distances_add(tuning.root, part.pure, tuning.pitches[part.note.key()], factors)
+  distances_add(tuning.root, part.pure, tuning.pitches[part.note.piano_key()], factors)
 }

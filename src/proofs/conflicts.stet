@@ -30,18 +30,18 @@ proof fn root_is_demanded(before: Tuning, part: Part, root: Offset, factors: [Fa
   claim root.is_over(factors)
     and root.distance(factors).is_same(demanded_root(before, part, factors))
 
-  pitch = before.pitches[part.note.key()]
+  pitch = before.pitches[part.note.piano_key()]
   subtracts(pitch, part.pure, root, pitch.distance(factors), part.pure.distance(factors), factors)
 }
 
 proof fn agreement_is_heard(before: Tuning, first: Part, second: Part, factors: [Factor]) {
-  require not first.is_held or before.pitches.has(first.note.key())
-  require not second.is_held or before.pitches.has(second.note.key())
+  require not first.is_held or before.pitches.has(first.note.piano_key())
+  require not second.is_held or before.pitches.has(second.note.piano_key())
   claim disagree(before, first, second) or not pitches_disagree(before, first, second, factors)
 
   if first.is_held and second.is_held and not disagree(before, first, second) {
     (first_pitch, second_pitch) =
-      (before.pitches[first.note.key()], before.pitches[second.note.key()])
+      (before.pitches[first.note.piano_key()], before.pitches[second.note.piano_key()])
 
     distances_balance(first_pitch, second.pure, second_pitch, first.pure, factors)
   }

@@ -10,8 +10,8 @@ spec fn Trace.has_followed(self, lines: [Line], ratios: RatioTable) -> Bool {
     and @steps.is_empty() != has_chord(lines)
     and @choir.is_after_piano == ends_after_piano(lines)
     and @is_over(ratios.factors)
-    and every key: PianoKey {
-      if is_sounding(key, lines, ratios) { @choir.tuning.pitches.has(key) }
+    and every piano_key: PianoKey {
+      if is_sounding(piano_key, lines, ratios) { @choir.tuning.pitches.has(piano_key) }
     }
 }
 
@@ -21,7 +21,8 @@ spec fn are_keynotes_after(choir: Choir, lines: [Line], steps: [Step], ratios: R
     choir.knows(keynote) == can_return_to(keynote, lines)
       and (keynote_after(lines) is not none or not choir.knows(keynote))
       and every factor: Factor {
-        power = changed_by(lines, keynote, ratios, factor) + moved_since_piano(steps, factor)
+        power =
+          place_from_key_lines(lines, keynote, ratios, factor) + shift_since_piano(steps, factor)
         (if choir.knows(keynote) { choir.keynote_power(keynote, factor) == power })
           and (power == 0 or (ratios.factors.has(factor) and keynote_after(lines) is not none))
       }
@@ -41,7 +42,7 @@ spec fn Trace.remembers_keys(self) -> Bool {
   }
 
   every keynote: PianoKey, factor: Factor {
-    if not @choir.is_after_piano and pitch_with_moves(@steps, keynote, factor) is some(power) {
+    if not @choir.is_after_piano and pitch_on_return(@steps, keynote, factor) is some(power) {
       @choir.keynote_power(keynote, factor) == power
     }
   }
@@ -52,7 +53,7 @@ spec fn Trace.remembers_keys(self) -> Bool {
 spec fn Trace.can_change_key(self, line: Line, ratios: RatioTable) -> Bool {
   note = keynote_on(line) else return false
   key = @choir.key() else return @steps.is_empty()
-  @choir.knows(note.key()) or ratios.offset_of(Interval.between(key.note, note)) is not none
+  @choir.knows(note.piano_key()) or ratios.offset_of(Interval.between(key.note, note)) is not none
 }
 
 spec fn Trace.has_changed_key(self, before: Trace, line: Line, ratios: RatioTable) -> Bool {
@@ -62,10 +63,10 @@ spec fn Trace.has_changed_key(self, before: Trace, line: Line, ratios: RatioTabl
     and @choir.key() is some(to)
     and keynote_on(line) == to.note
     and (every keynote: PianoKey {
-      @choir.knows(keynote) == (keynote == to.note.key() or before.choir.knows(keynote))
+      @choir.knows(keynote) == (keynote == to.note.piano_key() or before.choir.knows(keynote))
         and every factor: Factor {
           @choir.keynote_power(keynote, factor)
-            == if keynote == to.note.key() {
+            == if keynote == to.note.piano_key() {
               to.pitch.power(factor)
             } else {
               before.choir.keynote_power(keynote, factor)
@@ -73,8 +74,8 @@ spec fn Trace.has_changed_key(self, before: Trace, line: Line, ratios: RatioTabl
         }
     })
     and match before.choir.key() {
-      some(_) if before.choir.knows(to.note.key()) => every factor: Factor {
-        before.choir.keynote_power(to.note.key(), factor) == to.pitch.power(factor)
+      some(_) if before.choir.knows(to.note.piano_key()) => every factor: Factor {
+        before.choir.keynote_power(to.note.piano_key(), factor) == to.pitch.power(factor)
       }
       some(from) => from.is_pure(to.note, to.pitch, ratios)
       none => every factor: Factor { to.pitch.power(factor) == 0 }
@@ -98,8 +99,8 @@ proof fn key_line_is_followed(
   prove not is_wrong_key_line(earlier, line, ratios)
   prove are_sung(lines, after.steps, ratios)
   prove is_key_after(after.choir.key(), lines, after.steps, ratios)
-  prove every key: PianoKey {
-    is_sounding(key, lines, ratios) == is_sounding(key, earlier, ratios)
+  prove every piano_key: PianoKey {
+    is_sounding(piano_key, lines, ratios) == is_sounding(piano_key, earlier, ratios)
   }
 }
 
@@ -150,7 +151,7 @@ spec fn Trace.has_sung(self, before: Trace, line: Line, chord: Chord, ratios: Ra
     and step.after.is_over(ratios.factors)
     and step.free_root.is_over(ratios.factors)
     and are_true_to_pitch(step.conflicts, step.before, step.chord, ratios.factors)
-    and every part in chord.parts { step.after.pitches.has(part.note.key()) }
+    and every part in chord.parts { step.after.pitches.has(part.note.piano_key()) }
 }
 
 // The root is pure above the key. That's the key `before`, or the piano's, moved as far as the
@@ -172,7 +173,7 @@ spec fn Step.follows_key(self, before: Key?, ratios: RatioTable) -> Bool {
 spec fn Step.carries(self, before: Choir, after: Choir) -> Bool {
   every keynote: PianoKey {
     if @is_after_piano and @key is some(key) {
-      after.knows(keynote) == (keynote == key.note.key())
+      after.knows(keynote) == (keynote == key.note.piano_key())
         and every factor: Factor { (after.keynote_power(keynote, factor) else 0) == 0 }
     } else {
       after.knows(keynote) == before.knows(keynote) and every factor: Factor {

@@ -4,7 +4,7 @@ part of key
 // Whether this is the keynote that the piano last gave, or one of those after it.
 pub spec fn can_return_to(keynote: PianoKey, lines: [Line]) -> Bool {
   if lines.is_empty() { return false }
-  keynote_after(lines)?.key() == keynote
+  keynote_after(lines)?.piano_key() == keynote
     or (not takes_piano_pitch(lines) and can_return_to(keynote, lines[..lines.size - 1]))
 }
 
@@ -12,12 +12,12 @@ pub spec fn can_return_to(keynote: PianoKey, lines: [Line]) -> Bool {
 // returns to a keynote.
 pub spec fn change_of_key(earlier: [Line], line: Line) -> Interval? {
   (from, to) = (try keynote_after(earlier), try keynote_on(line))
-  if can_return_to(to.key(), earlier) { none } else { Interval.between(from, to) }
+  if can_return_to(to.piano_key(), earlier) { none } else { Interval.between(from, to) }
 }
 
 // How far the key lines put a keynote from the piano when they first reached it, since the piano
 // last gave the pitch. That's in powers of `factor`, and leaves out the moves.
-pub spec fn changed_by(
+pub spec fn place_from_key_lines(
   lines: [Line],
   keynote: PianoKey,
   ratios: RatioTable,
@@ -28,13 +28,13 @@ pub spec fn changed_by(
   if takes_piano_pitch(lines) {
     0
   } else if kind_of(last) is :key
-      and keynote_on(last)?.key() == keynote
+      and keynote_on(last)?.piano_key() == keynote
       and keynote_after(earlier) is some(from)
       and change_of_key(earlier, last) is some(interval)
       and ratios.offset_of(interval) is some(pure) {
-    changed_by(earlier, from.key(), ratios, factor) + pure.power(factor)
+    place_from_key_lines(earlier, from.piano_key(), ratios, factor) + pure.power(factor)
   } else {
-    changed_by(earlier, keynote, ratios, factor)
+    place_from_key_lines(earlier, keynote, ratios, factor)
   }
 }
 

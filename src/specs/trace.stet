@@ -29,11 +29,11 @@ spec fn Step.is_tuned(self) -> Bool {
       } else {
         identical(@free_root, @before.root)
       })
-    and if @move is some(move) { @is_moved_by(move) } else { true }
+    and if @move is some(move) { @accounts_for(move) } else { true }
 }
 
 // The move names the note that tuned the chord, and how far that took the root from its place.
-spec fn Step.is_moved_by(self, move: Move) -> Bool {
+spec fn Step.accounts_for(self, move: Move) -> Bool {
   move.line == @line
     and @chord.first_held() is some(part)
     and move.note == part.note
@@ -93,20 +93,20 @@ spec fn ends_at(steps: [Step], tuning: Tuning) -> Bool {
   }
 }
 
-spec fn latest_drift(steps: [Step], key: PianoKey) -> Offset? {
+spec fn latest_drift(steps: [Step], piano_key: PianoKey) -> Offset? {
   last = try steps.last()
-  if last.chord.root.key() == key {
+  if last.chord.root.piano_key() == piano_key {
     last.after.root
   } else if last.is_after_piano {
     none
   } else {
-    latest_drift(steps[..steps.size - 1], key)
+    latest_drift(steps[..steps.size - 1], piano_key)
   }
 }
 
 // The slip is how far the root is from its latest drift in the earlier steps, if it has one.
 spec fn Step.has_slip_since(self, earlier: [Step]) -> Bool {
-  match latest_drift(earlier, @chord.root.key()) {
+  match latest_drift(earlier, @chord.root.piano_key()) {
     some(drift) if not @is_after_piano => @slip is some(slip) and every factor: Factor {
       slip.power(factor) == @after.root.power(factor) - drift.power(factor)
     }
@@ -132,9 +132,9 @@ spec fn are_flagged(flagged: [FlaggedChord], steps: [Step]) -> Bool {
 }
 
 // How far these steps' moves take the keynote, from the latest that's after a piano line.
-spec fn moved_since_piano(steps: [Step], factor: Factor) -> Int {
+spec fn shift_since_piano(steps: [Step], factor: Factor) -> Int {
   last = steps.last() else return 0
-  earlier = if last.is_after_piano { 0 } else { moved_since_piano(steps[..steps.size - 1], factor) }
+  earlier = if last.is_after_piano { 0 } else { shift_since_piano(steps[..steps.size - 1], factor) }
   earlier + (last.move?.shift.power(factor) else 0)
 }
 
@@ -146,18 +146,18 @@ spec fn keys_come_back(steps: [Step]) -> Bool {
   keys_come_back(earlier) and every factor: Factor {
     if not last.is_after_piano
         and last.key is some(key)
-        and pitch_with_moves(earlier, key.note.key(), factor) is some(power) {
+        and pitch_on_return(earlier, key.note.piano_key(), factor) is some(power) {
       key.pitch.power(factor) == power + (last.move?.shift.power(factor) else 0)
     }
   }
 }
 
 // The pitch of this keynote at its latest chord since the piano, changed by the moves after that.
-spec fn pitch_with_moves(steps: [Step], keynote: PianoKey, factor: Factor) -> Int? {
+spec fn pitch_on_return(steps: [Step], keynote: PianoKey, factor: Factor) -> Int? {
   last = try steps.last()
-  if last.key is some(key) and key.note.key() == keynote { return key.pitch.power(factor) }
+  if last.key is some(key) and key.note.piano_key() == keynote { return key.pitch.power(factor) }
   if last.is_after_piano { return none }
-  earlier = try pitch_with_moves(steps[..steps.size - 1], keynote, factor)
+  earlier = try pitch_on_return(steps[..steps.size - 1], keynote, factor)
   earlier + (last.move?.shift.power(factor) else 0)
 }
 
@@ -169,7 +169,8 @@ spec fn is_key_after(key: Key?, lines: [Line], steps: [Step], ratios: RatioTable
   Key { note, pitch } = key else return keynote_after(lines) is none
   keynote_after(lines) == note and every factor: Factor {
     pitch.power(factor)
-      == changed_by(lines, note.key(), ratios, factor) + moved_since_piano(steps, factor)
+      == place_from_key_lines(lines, note.piano_key(), ratios, factor)
+        + shift_since_piano(steps, factor)
   }
 }
 
@@ -192,12 +193,15 @@ spec fn are_sung(lines: [Line], steps: [Step], ratios: RatioTable) -> Bool {
 
 // Mistakes.
 
-// The last chord among these lines has a note on this key.
-spec fn is_sounding(key: PianoKey, lines: [Line], ratios: RatioTable) -> Bool {
+// The last chord among these lines has a note on this piano key.
+spec fn is_sounding(piano_key: PianoKey, lines: [Line], ratios: RatioTable) -> Bool {
   last = lines.last() else return false
-  if kind_of(last) is not :chord { return is_sounding(key, lines[..lines.size - 1], ratios) }
+  if kind_of(last) is not :chord {
+    return is_sounding(piano_key, lines[..lines.size - 1], ratios)
+  }
 
-  Chord.parse(last, ratios) returns chord and any part in chord.parts { part.note.key() == key }
+  Chord.parse(last, ratios) returns chord
+    and any part in chord.parts { part.note.piano_key() == piano_key }
 }
 
 spec fn has_mistake_on(number: Int, lines: [Line], ratios: RatioTable) -> Bool {
@@ -223,7 +227,7 @@ spec fn is_wrong_chord(earlier: [Line], line: Line, ratios: RatioTable) -> Bool 
         and ratios.offset_of(Interval.between(keynote, chord.root)) is none)
       or any part in chord.parts {
         part.is_held
-          and (ends_after_piano(earlier) or not is_sounding(part.note.key(), earlier, ratios))
+          and (ends_after_piano(earlier) or not is_sounding(part.note.piano_key(), earlier, ratios))
       }
   } else {
     true
