@@ -32,15 +32,17 @@ pub fn Keynotes.from_piano(note: Note) -> Keynotes {
 pub fn Keynotes.change_to(edit self, line: Line, note: Note, ratios: RatioTable) {
   from = @places[@key.note.piano_key()]
   if @places.get(note.piano_key()) is some(place) {
-    @key = Key { note, pitch: @key.pitch.plus(place.minus(from)) }
+    @key.pitch.add(place.minus(from))
   } else {
     pure = offset_above(@key.note, line, note, ratios)
-    @key = Key { note, pitch: @key.pitch.plus(pure) }
+    @key.pitch.add(pure)
     @places[note.piano_key()] = from.plus(pure)
   }
+
+  @key.note = note
 }
 
-pub fn Keynotes.move_by(edit self, shift: Offset) { @key.pitch = @key.pitch.plus(shift) }
+pub fn Keynotes.move_by(edit self, shift: Offset) { @key.pitch.add(shift) }
 
 // The power of `factor` in a keynote's pitch, or none if it isn't one of these.
 pub spec fn Keynotes.power(self, keynote: PianoKey, factor: Factor) -> Int? {

@@ -1,14 +1,14 @@
 // The names of notes and intervals. Notes have no octave, since a pure octave is the same as the
 // piano's and so can't cause drift.
 
-pub table Letter | semitones_above_c: Int {
-  c              | 0
-  d              | 2
-  e              | 4
-  f              | 5
-  g              | 7
-  a              | 9
-  b              | 11
+pub table Letter | capital: Str | semitones_above_c: Int {
+  c              | "C"          | 0
+  d              | "D"          | 2
+  e              | "E"          | 4
+  f              | "F"          | 5
+  g              | "G"          | 7
+  a              | "A"          | 9
+  b              | "B"          | 11
 }
 
 // Flats are negative.
@@ -22,13 +22,13 @@ pub data Note { letter: Letter, sharps: Sharps }
 pub Note is Shown {
   fn text(self) -> Text {
     accidental = if @sharps < 0 { "b" } else { "#" }
-    @letter.name.upper_ascii() + accidental.repeat(@sharps.abs())
+    @letter.capital + accidental.repeat(@sharps.abs())
   }
 }
 
 // Reads a name such as C, F# or Bb.
 pub fn Note.parse(name: Str) -> Note? {
-  letter = try Letter.all.first_where(each => name.starts_with(each.name.upper_ascii()))
+  letter = try Letter.all.first_where(each => name.starts_with(each.capital))
   sharps: Sharps = match name[1..] {
     "bb" | "♭♭" => -2
     "b" | "♭" => -1

@@ -147,16 +147,24 @@ fn parts_per_power(factor: Factor) -> Int {
 pub fn Offset.plus(self, other: Offset) -> Offset {
   claim every factor: Factor { result.power(factor) == @power(factor) + other.power(factor) }
 
-  var powers = copy @powers
-  for factor, power in other.powers { powers[factor] = @power(factor) + power }
-  Offset { powers }
+  var sum = copy self
+  sum.add(other)
+  sum
+}
+
+pub fn Offset.add(edit self, other: Offset) {
+  claim every factor: Factor {
+    @power(factor) == (old self).power(factor) + other.power(factor)
+  }
+
+  for factor, power in other.powers { @powers.get_or_insert(factor, 0) += power }
 }
 
 pub fn Offset.minus(self, other: Offset) -> Offset {
   claim every factor: Factor { result.power(factor) == @power(factor) - other.power(factor) }
 
   var powers = copy @powers
-  for factor, power in other.powers { powers[factor] = @power(factor) - power }
+  for factor, power in other.powers { powers.get_or_insert(factor, 0) -= power }
   Offset { powers }
 }
 

@@ -47,7 +47,7 @@ fn total_of(moves: [Move]) -> Offset {
   claim every factor: Factor { result.power(factor) == total_shift(moves, factor) }
 
   var total = Offset.zero()
-  for move in moves { total = total.plus(move.shift) }
+  for move in moves { total.add(move.shift) }
 
   total
 }

@@ -17,7 +17,7 @@ pub data Row {
   is_flagged: Bool,
 }
 
-// The columns, from left to right.
+// The columns, from left to right. A flagged row has one more cell, which has no heading.
 table Column | heading: Str | align: unicode.Align | needs_key: Bool {
   line       | "line"       | :right               | false
   label      | "label"      | :left                | false
@@ -27,7 +27,6 @@ table Column | heading: Str | align: unicode.Align | needs_key: Bool {
   key        | "key"        | :left                | true
   key_drift  | "key drift"  | :right               | true
   tuned_from | "tuned from" | :left                | false
-  flag       | ""           | :left                | false
 }
 
 const columns_without_key = Column.all.filter(column => not column.needs_key)
@@ -52,7 +51,9 @@ pub fn Table.add(edit self, row: Row) {
     @alignments = columns.map(column => column.align)
   }
 
-  @cells.push(columns.map(column => row.cell(column)))
+  var cells = columns.map(column => row.cell(column))
+  if row.is_flagged { cells.push("CONFLICT") }
+  @cells.push(cells)
 }
 
 pub fn Table.text(self) -> Text { unicode.format_table(@cells, @alignments) }
@@ -72,7 +73,6 @@ fn Row.cell(self, column: Column) -> Text {
     :key => @key?.note.text() else ""
     :key_drift => @key.map(key => cents.signed(key.pitch)) else ""
     :tuned_from => describe(@tuned_from)
-    :flag => if @is_flagged { "CONFLICT" } else { "" }
   }
 }
 

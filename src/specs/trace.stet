@@ -52,7 +52,8 @@ spec fn Step.heeds_piano(self) -> Bool {
 
 spec fn Step.is_shown_by(self, row: [Text]) -> Bool {
   opaque
-  row.size == (if @key is none { 7 } else { 9 })
+  width = if @key is none { 6 } else { 8 }
+  row.size >= width
     and row[0] == signed_decimal(@line)
     and row[1] == @chord.label
     and row[2] == @chord.root.text()
@@ -63,7 +64,11 @@ spec fn Step.is_shown_by(self, row: [Text]) -> Bool {
     } else {
       true
     })
-    and row[row.size - 1] == if @conflicts.is_empty() { "" } else { "CONFLICT" }
+    and if @conflicts.is_empty() {
+      row.size == width
+    } else {
+      row.size == width + 1 and row[width] == "CONFLICT"
+    }
 }
 
 // The step is that of the chord on this line, and its conflicts are those that a listener hears.
