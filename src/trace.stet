@@ -90,7 +90,7 @@ pub type Trace {
 
   // Changing key and coming back neither gains nor loses pitch.
   claim keys_come_back(@steps)
-  claim @remembers_keys()
+  claim remembers_keys(@choir, @steps)
 
   // Each step has its own row, which is flagged exactly when that step found a conflict.
   claim @table.rows().size == @steps.size
@@ -149,6 +149,9 @@ fn Trace.sing(edit self, line: Line, chord: Chord, ratios: RatioTable) {
   prove step.free_root.is_over(ratios.factors)
   proof next_keeps_factors(step.before, chord, step.free_root, step.after, ratios.factors)
   proof flagged_exactly_when_pitches_disagree(step.before, chord, step.conflicts, ratios.factors)
+  prove step.follows_key(before.key(), ratios)
+  prove step.carries(before, @choir)
+  proof keys_still_come_back(step, before, @choir, @steps)
 
   row = Row {
     line: line.number,

@@ -36,14 +36,14 @@ spec fn Trace.is_over(self, factors: [Factor]) -> Bool {
 
 // The choir has each key that it has sung in since the latest piano line, changed by the moves
 // after it.
-spec fn Trace.remembers_keys(self) -> Bool {
-  if @choir.key() is none {
-    return every step in @steps { step.key is none }
+spec fn remembers_keys(choir: Choir, steps: [Step]) -> Bool {
+  if choir.key() is none {
+    return every step in steps { step.key is none }
   }
 
   every keynote: PianoKey, factor: Factor {
-    if not @choir.is_after_piano and pitch_on_return(@steps, keynote, factor) is some(power) {
-      @choir.keynote_power(keynote, factor) == power
+    if not choir.is_after_piano and pitch_on_return(steps, keynote, factor) is some(power) {
+      choir.keynote_power(keynote, factor) == power
     }
   }
 }
@@ -181,6 +181,21 @@ spec fn Step.carries(self, before: Choir, after: Choir) -> Bool {
           after.keynote_power(keynote, factor) == power + (@move?.shift.power(factor) else 0)
         }
       }
+    }
+  }
+}
+
+// A choir that remembers its keys, and moves them all alike, comes back to each as it should.
+proof fn keys_still_come_back(step: Step, before: Choir, after: Choir, steps: [Step]) {
+  require keys_come_back(steps), remembers_keys(before, steps), step.carries(before, after)
+  require step.is_after_piano == before.is_after_piano, identical(step.key, after.key())
+  require (step.key is none) == (before.key() is none)
+  claim keys_come_back(steps + [step]) and remembers_keys(after, steps + [step])
+
+  prove (steps + [step])[..steps.size] == steps
+  prove every factor: Factor {
+    if step.key is some(key) {
+      after.keynote_power(key.note.piano_key(), factor) == key.pitch.power(factor)
     }
   }
 }
