@@ -110,7 +110,9 @@ spec fn is_real(conflict: Conflict, before: Tuning, chord: Chord) -> Bool {
     }
 }
 
-// A flag means just what a listener would hear: some note of the chord is out of tune.
+// Promise: a chord is flagged exactly when one of its notes is out of tune (README.md, and behind
+// rule 4 in NOTES.md). find_conflicts only compares the held notes, and this ties that to the chord
+// as it's sung. Nothing calls it, as it's the last step of that proof.
 pub proof fn flagged_exactly_when_impure(
   before: Tuning,
   chord: Chord,

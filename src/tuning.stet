@@ -102,7 +102,9 @@ pub proof fn next_keeps_factors(
   claim after.is_over(factors)
 }
 
-// A part that's pure in its powers sounds at the root's pitch plus its interval.
+// Promise: each note that isn't held is exactly the table's interval above the root (rule 2 in
+// NOTES.md). Tuning.next claims that of the note's powers, and this makes it true of its pitch.
+// Nothing calls it, as it's the last step of that proof.
 pub proof fn pure_in_pitch(tuning: Tuning, part: Part, factors: [Factor]) {
   require tuning.is_pure(part, tuning.root)
   claim tuning.pitches[part.note.piano_key()].distance(factors)
