@@ -1,8 +1,7 @@
 // These tests run the real main on a simulated machine.
-import server/scenarios { CommandResult, run_command, start_command }
+import server/scenarios { run_command, start_command }
+import ./end_to_end/tool { just, printed, refused }
 
-const just: [u8] = embed "../examples/just.ratios"
-const conflict: [u8] = embed "../examples/conflict.chords"
 const sinking: [u8] = embed "../examples/sinking.chords"
 
 fn with_tool(scene: fn()) {
@@ -10,93 +9,6 @@ fn with_tool(scene: fn()) {
     scenarios.write_file("just", just)
     scenarios.write_file("sinking", sinking)
     scene()
-  })
-}
-
-fn printed(report: Str) -> CommandResult { CommandResult { stdout: "{report}\n" } }
-
-fn refused(exit_code: u8, message: Str) -> CommandResult {
-  CommandResult { exit_code, stderr: "pitch-drift: {message}\n" }
-}
-
-test "a piece of pure chords ends flat" with scenarios {
-  with_tool(() => {
-    expect run_command("just sinking") == printed("""
-      line  label  root   drift    slip  tuned from
-         2  I      C       0.00          the piano
-         3  vi     A     -15.64          held C
-         4  ii     D     -17.60          held A
-         5  V      G     -19.55          held D
-         6  I      C     -21.51  -21.51  held G
-
-      The last root, C, is 21.51 cents flat of piano tuning.
-      """)
-  })
-}
-
-test "a chord with nothing held keeps the drift" with scenarios {
-  with_tool(() => {
-    expect run_command("just -", input: "C E G\n~G B D\nF A C") == printed("""
-      line  label  root  drift  slip  tuned from
-         1         C      0.00        the piano
-         2         G     +1.96        held G
-         3         F     +1.96        nothing held
-
-      The last root, F, is 1.96 cents sharp of piano tuning.
-      """)
-  })
-}
-
-test "a slip is measured from the last root on the same piano key, however it's spelled"
-    with scenarios {
-  with_tool(() => {
-    expect run_command("just -", input: "Ab C\n~C E\n~E G#\n~G# B#\n~Ab C") == printed("""
-      line  label  root   drift    slip  tuned from
-         1         Ab      0.00          the piano
-         2         C     -13.69          held C
-         3         E     -27.37          held E
-         4         G#    -41.06  -41.06  held G#
-         5         Ab    -41.06    0.00  held Ab
-
-      The last root, Ab, is 41.06 cents flat of piano tuning.
-      """)
-  })
-}
-
-test "a conflict is flagged, and the piece goes on from the first held note" with scenarios {
-  with_tool(() => {
-    expect run_command("just -", input: conflict) == printed("""
-      line  label  root  drift  slip  tuned from
-         2  bar 1  C      0.00        the piano
-         3  bar 2  D     +3.91        held D      CONFLICT
-         4  bar 3  G     +1.96        held D
-         5  bar 4  C      0.00  0.00  held G
-
-      The last root, C, is exactly at piano tuning.
-
-      Held notes conflict in 1 chord:
-      line 3: held D and A disagree by 21.51 cents (81/80). D puts the root at +3.91, A at -17.60.
-      """)
-  })
-}
-
-test "a held root tunes its chord, wherever its ~ is" with scenarios {
-  with_tool(() => {
-    piece = """
-      C E G D A
-      D F ~A ~D
-      """
-
-    expect run_command("just -", input: piece) == printed("""
-      line  label  root  drift  slip  tuned from
-         1         C      0.00        the piano
-         2         D     +3.91        held D      CONFLICT
-
-      The last root, D, is 3.91 cents sharp of piano tuning.
-
-      Held notes conflict in 1 chord:
-      line 2: held D and A disagree by 21.51 cents (81/80). D puts the root at +3.91, A at -17.60.
-      """)
   })
 }
 
@@ -758,30 +670,6 @@ test "just one note with no ~ is a mistake, labeled or not" with scenarios {
   })
 }
 
-test "a unison and a lone held note are sung" with scenarios {
-  with_tool(() => {
-    piece = """
-      C C
-      ~C E G
-      alto: ~E
-      A C ~E
-      piano
-      G G
-      """
-
-    expect run_command("just -", input: piece) == printed("""
-      line  label  root   drift  slip  tuned from
-         1         C       0.00        the piano
-         2         C       0.00  0.00  held C
-         3  alto   E     -13.69        held E
-         4         A     -15.64        held E
-         6         G       0.00        the piano
-
-      The last root, G, is exactly at piano tuning.
-      """)
-  })
-}
-
 test "a pasted table and piece may have no-break spaces and tabs" with scenarios {
   with_tool(() => {
     scenarios.write_file("pasted", "M3\u{a0}=\u{a0}5/4")
@@ -851,32 +739,6 @@ test "a reader that goes away ends the tool with 141" with scenarios {
   })
 }
 
-test "each pair that disagrees is listed, in every chord that holds it" with scenarios {
-  with_tool(() => {
-    piece = """
-      C D F A
-      G ~A ~D ~F
-      G ~A ~D F
-      G B ~D
-      """
-
-    expect run_command("just -", input: piece) == printed("""
-      line  label  root   drift    slip  tuned from
-         1         C       0.00          the piano
-         2         G     -19.55          held A      CONFLICT
-         3         G     -19.55    0.00  held A      CONFLICT
-         4         G      +1.96  +21.51  held D
-
-      The last root, G, is 1.96 cents sharp of piano tuning.
-
-      Held notes conflict in 2 chords:
-      line 2: held A and D disagree by 21.51 cents (81/80). A puts the root at -19.55, D at +1.96.
-      line 2: held D and F disagree by 21.51 cents (81/80). D puts the root at +1.96, F at -19.55.
-      line 3: held A and D disagree by 21.51 cents (81/80). A puts the root at -19.55, D at +1.96.
-      """)
-  })
-}
-
 test "a piece's file may have a byte-order mark, CR LF and music signs" with scenarios {
   with_tool(() => {
     piece = "\u{feff}// three major thirds\r\nbar 1:2: C E G\r\n\r\n~E G♯ B\r\n"
@@ -890,52 +752,6 @@ test "a piece's file may have a byte-order mark, CR LF and music signs" with sce
          6           C     -41.06  -41.06  held C
 
       The last root, C, is 41.06 cents flat of piano tuning.
-      """)
-  })
-}
-
-test "a compound interval stands for its simple one, and A6 isn't m7" with scenarios {
-  with_tool(() => {
-    scenarios.write_file(
-      "wide",
-      "m3 = 6/5\nM10 = 10/4\nM3 = 5/4\nP5 = 3/2\nM9 = 9/4\nm7 = 9/5\nA6 = 7/4\n",
-    )
-    piece = """
-      C E G D
-      ~D F# A C
-      Ab ~C Eb F#
-      B D ~F#
-      """
-
-    expect run_command("wide -", input: piece) == printed("""
-      line  label  root   drift  slip  tuned from
-         1         C       0.00        the piano
-         2         D      +3.91        held D
-         3         Ab    +35.19        held C
-         4         B      +2.06        held F#
-
-      The last root, B, is 2.06 cents sharp of piano tuning.
-      """)
-  })
-}
-
-test "a conflict that rounds to nothing is still flagged" with scenarios {
-  with_tool(() => {
-    scenarios.write_file("near", "P5 = 3/2\nP4 = 4000001/3000000\n")
-    piece = """
-      C G
-      ~G ~C
-      """
-
-    expect run_command("near -", input: piece) == printed("""
-      line  label  root  drift  slip  tuned from
-         1         C      0.00        the piano
-         2         G     +1.96        held G      CONFLICT
-
-      The last root, G, is 1.96 cents sharp of piano tuning.
-
-      Held notes conflict in 1 chord:
-      line 2: held G and C disagree by less than 0.01 cents (4000001/4000000). G puts the root at +1.96, C at +1.95.
       """)
   })
 }
