@@ -1,14 +1,11 @@
 // How chords are tuned in a piece with no key.
 import server/scenarios
-import ./tool { just, printed, run_on, run_tool }
-
-const sinking: [u8] = embed "../../examples/sinking.chords"
+import ./tool { printed, run_on, run_tool }
 
 with scenarios
 
 test "a piece of pure chords ends flat" {
-  files: List<(Str, [u8])> = [("just", just), ("sinking", sinking)]
-  expect run_tool("just sinking", files) == printed("""
+  expect run_tool("just sinking") == printed("""
     line  label  root   drift    slip  tuned from
        2  I      C       0.00          the piano
        3  vi     A     -15.64          held C
