@@ -1,5 +1,7 @@
-// Compares whole reports with the model's.
+// Compares the program's reports and mistakes with those of the slow model, in model.tests.
 import ./model { Bend, ChordTypo, Cues, ModelPiece, ModelRatio, TableTypo }
+import ./ratios { RatioTable }
+import ./report { report_on }
 import ./source { Mistake }
 
 // Each table gets many pieces, since few of them have the rarer kinds of gap and ending.
