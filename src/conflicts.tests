@@ -1,23 +1,12 @@
-import ./ratios { RatioTable }
-import ./source { Line }
+import ./singing { five_limit, sing }
 
-const five_limit = "M2 = 9/8\nm3 = 6/5\nM3 = 5/4\nP4 = 4/3\nP5 = 3/2\nM6 = 5/3\nm7 = 9/5"
-
-// Sings chords that are separated by commas, and lists the conflicts in the last one.
 fn last_conflicts(piece: Str, table: Str = five_limit) -> Text {
-  ratios = RatioTable.parse(table)
-  var tuning = Tuning.start(), found = List<Text>()
-  for text in piece.split(',') {
-    chord = Chord.parse(Line { number: 1, text }, ratios)
-    found = find_conflicts(tuning, chord).map(conflict => {
-      (first, second) = (chord.parts[conflict.first.at], chord.parts[conflict.second.at])
-      "{first.note}-{second.note} {conflict.gap.size_as_ratio() else panic("too large")}"
-    })
+  sing(piece, table).conflicts.map(conflict => describe(conflict)).join(", ")
+}
 
-    tuning = tuning.next(chord, tuning.root)
-  }
-
-  found.join(", ")
+fn describe(conflict: Conflict) -> Text {
+  gap = conflict.gap.size_as_ratio() else panic("too large")
+  "{conflict.first.note}-{conflict.second.note} {gap}"
 }
 
 test last_conflicts {

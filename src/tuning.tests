@@ -1,20 +1,6 @@
-import ./ratios { RatioTable }
-import ./source { Line }
+import ./singing { sing }
 
-const five_limit = "m3 = 6/5\nM3 = 5/4\nP5 = 3/2\nM6 = 5/3\nm7 = 9/5"
-
-fn chord_of(text: Str) -> Chord {
-  Chord.parse(Line { number: 1, text }, RatioTable.parse(five_limit))
-}
-
-// Sings chords that are separated by commas.
-fn sing(piece: Str) -> Tuning {
-  var tuning = Tuning.start()
-  for text in piece.split(',') { tuning = tuning.next(chord_of(text), tuning.root) }
-  tuning
-}
-
-fn final_drift(piece: Str) -> Text { sing(piece).root.cents().text() }
+fn final_drift(piece: Str) -> Text { sing(piece).tuning.root.cents().text() }
 
 test final_drift {
   "C E G"                                  => "0.00"
