@@ -1,5 +1,5 @@
 // Compares the program's reports and mistakes with those of the slow model, in model.tests.
-import ./model { Bend, ChordTypo, Cues, ModelPiece, ModelRatio, TableTypo }
+import ./model { Bend, ChordTypo, Cues, ModelPiece, ModelTable, TableTypo }
 import ./ratios { RatioTable }
 import ./report { report_on }
 import ./source { Mistake }
@@ -7,9 +7,7 @@ import ./source { Mistake }
 // Each table gets many pieces, since few of them have the rarer kinds of gap and ending.
 type Pieces = [ModelPiece; 25]
 
-fn table_file(table: Map<Int, ModelRatio>) -> Text {
-  table.map((_, ratio) => ratio.line()).join("\n")
-}
+fn table_file(table: ModelTable) -> Text { table.map((_, ratio) => ratio.line()).join("\n") }
 
 fn piece_file(chords: [model.Written]) -> List<u8> {
   chords.flat_map(chord => chord.lines(chord.notes()))

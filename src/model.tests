@@ -115,8 +115,10 @@ pub data Bend { syntonic: Commas, septimal: Commas, terms: Terms, is_compound: B
 // `name` is how the table spells the interval.
 pub data ModelRatio { name: Text, octaves: Int, top: Int, bottom: Int, semitones: Int }
 
-// Returns the ratio of each of the 69 intervals between two notes, by its number of fifths.
-pub fn ratio_table(bends: [Bend]) -> Map<Int, ModelRatio> {
+// The ratio of each of the 69 intervals between two notes, by its number of fifths.
+pub type ModelTable = Map<Int, ModelRatio>
+
+pub fn ratio_table(bends: [Bend]) -> ModelTable {
   var table = Map<Int, ModelRatio>()
   for at, bend in bends { table[at - 34] = bent_ratio(at - 34, bend) }
   table
@@ -320,117 +322,236 @@ pub fn Written.lines(self, notes: [u8]) -> List<u8> {
   concat([cues, above, @style.label.written, notes, @style.comment.written, end])
 }
 
-// The report.
+// The rules, with a function for each. Their numbers are those in NOTES.md, and README.md has the
+// rest. A note's piano key is `note % 12`.
 
-pub fn report(table: Map<Int, ModelRatio>, chords: [Written]) -> Text {
-  var rows: List<List<Text>> = [
-    ["line", "label", "root", "drift", "slip", "key", "key drift", "tuned from", ""],
-  ]
-  var keynote: Int? = none, key = sound(1, 1, 0), moves = List<Text>(), total = sound(1, 1, 0)
-  var left = Map<Int, (Sound, Sound)>()  // each key's pitch as it was left, and the total by then
-  var conflicts = "", flagged = 0
-  var root = sound(1, 1, 0), sounding = Map<Int, Sound>(), roots = Map<Int, Sound>()
-  for index, chord in chords {
+pub fn report(table: ModelTable, chords: [Written]) -> Text {
+  var choir = Singers {}, sung = List<Sung>()
+  for chord in chords {
     for written in chord.cues {
-      :key(new) = written.cue else continue
-      if keynote is some(note) {
-        left[note % 12] = (key, total)
-        key = match left.get(new % 12) {
-          some((pitch, total_then)) => pitch.times(total).over(total_then)
-          none => key.times(table[new - note].sound()).in_first_octave()
-        }
-      }
-
-      keynote = new
+      if written.cue is :key(note) { choir.change_key(table, note) }
     }
 
-    if chord.is_after_piano() {
-      key = sound(1, 1, 0)
-      root = sound(1, 1, 0)
-      left.clear()
-      roots.clear()
-    }
-
-    root_note = chord.words[0].note
-    var held = List<Int>()
-    if chord.words.has(Word { note: root_note, holds: true }) { held.push(root_note) }
-    for word in chord.words {
-      if word.holds { held.push_unique(word.note) }
-    }
-
-    demands =
-      held.map(note => (note_name(note), sounding[note % 12].over(table[note - root_note].sound())))
-
-    var source = if index == 0 { "the piano" } else { "nothing held" }, flag = ""
-    if demands.first() is some((name, demanded)) {
-      root = demanded
-      source = "held {name}"
-      if keynote is some(note) {
-        moved = root.over(table[root_note - note].sound())
-        if moved != key {
-          step = moved.over(key)
-          verb = if step.is_sharp() { "raises" } else { "lowers" }
-          moves.push("line {chord.line}: held {name} {verb} the key by {gap_text(moved, key)}.\n")
-          total = total.times(step)
-        }
-
-        key = moved
-      }
-    } else if keynote is some(note) {
-      root = key.times(table[root_note - note].sound()).in_first_octave()
-      source = "the key"
-    }
-
-    if chord.is_after_piano() { source = "the piano" }
-
-    for at, (second_name, second) in demands {
-      for (first_name, first) in demands[..at] {
-        if first == second { continue }
-        flag = "CONFLICT"
-        conflicts += "line {chord.line}: held {first_name} and {second_name} disagree by "
-          + "{gap_text(first, second)}. {first_name} puts the root at {first.drift()}, "
-          + "{second_name} at {second.drift()}.\n"
-      }
-    }
-
-    slip = roots.get(root_note % 12).map(earlier => root.over(earlier).drift()) else ""
-    label = chord.style.label.shown
-    key_name = keynote.map(note => note_name(note)) else ""
-    rows.push([
-      "{chord.line}",
-      label,
-      note_name(root_note),
-      root.drift(),
-      slip,
-      key_name,
-      key.drift(),
-      source,
-      flag,
-    ])
-    if flag != "" { flagged += 1 }
-    roots[root_note % 12] = root
-    sounding = Map.of(chord.words, word => {
-      pure = root.times(table[word.note - root_note].sound())
-      (word.note % 12, if held.has(word.note) { sounding[word.note % 12] } else { pure })
-    })
+    // A piano line acts after any key lines above the same chord.
+    if chord.is_after_piano() { choir.take_piano_pitch() }
+    sung.push(choir.sing(table, chord))
   }
 
-  last_root = note_name(chords[chords.size - 1].words[0].note)
-  table_text = columns(rows, if keynote is none { [5, 6] } else { [] })
-  var report = "{table_text}\nThe last root, {last_root}, is {ending(root)} piano tuning.\n"
-  if keynote is some(note) {
-    report += "The key, {note_name(note)}, is {ending(key)} piano tuning.\n\n"
-    report += match moves.size {
-      0 => "No held note moves the key.\n"
-      1 => "Held notes move the key in 1 chord, by {total.drift()} cents in all:\n"
-      count => "Held notes move the key in {count} chords, by {total.drift()} cents in all:\n"
-    }
+  table_text(sung) + ending_text(sung[sung.size - 1]) + moves_text(sung) + conflicts_text(sung)
+}
 
-    report += moves.join("")
+// What the choir remembers between chords. Each map goes by piano key.
+data Singers {
+  root: Sound = in_tune(),
+  sounding: Map<Int, Sound> = Map(),
+  earlier_roots: Map<Int, Sound> = Map(),
+  key: Keynote? = none,
+  earlier_keys: Map<Int, LeftKey> = Map(),
+  all_moves: Sound = in_tune(),
+}
+
+data Keynote { note: Int, pitch: Sound }
+
+// A key's pitch as it was left, and all the moves up to then.
+data LeftKey { pitch: Sound, all_moves: Sound }
+
+// A held note, and the root at which it would be pure.
+data Demand { note: Int, root: Sound }
+
+data KeyMove { note: Int, from: Sound, to: Sound }
+
+// All that the report says of one chord.
+data Sung {
+  chord: Written,
+  root: Sound,
+  slip: Sound?,
+  key: Keynote?,
+  tuned_from: Text,
+  move: KeyMove?,
+  conflicts: List<(Demand, Demand)>,
+}
+
+fn in_tune() -> Sound { sound(1, 1, 0) }
+
+fn interval(table: ModelTable, from: Int, to: Int) -> Sound { table[to - from].sound() }
+
+fn Keynote.pure_pitch(self, table: ModelTable, note: Int) -> Sound {
+  @pitch.times(interval(table, @note, note)).in_first_octave()
+}
+
+// Rule 7: the first keynote is the piano's. One that comes back has its earlier pitch, changed by
+// the moves since, and any other is pure above the old one.
+fn Singers.change_key(edit self, table: ModelTable, note: Int) {
+  key = @key else {
+    @key = Keynote { note, pitch: in_tune() }
+    return
   }
 
-  if flagged == 0 { return report }
-  "{report}\nHeld notes conflict in {flagged} chord{if flagged > 1 { "s" } else { "" }}:\n{conflicts}"
+  @earlier_keys[key.note % 12] = LeftKey { pitch: key.pitch, all_moves: @all_moves }
+  pitch = match @earlier_keys.get(note % 12) {
+    some(left) => left.pitch.times(@all_moves).over(left.all_moves)
+    none => key.pure_pitch(table, note)
+  }
+
+  @key = Keynote { note, pitch }
+}
+
+// Rule 7: the piano gives its own pitch, and no earlier key or root counts any more.
+fn Singers.take_piano_pitch(edit self) {
+  @root = in_tune()
+  if edit @key is some(key) { key.pitch = in_tune() }
+  @earlier_keys.clear()
+  @earlier_roots.clear()
+}
+
+fn Singers.sing(edit self, table: ModelTable, chord: Written) -> Sung {
+  demands = @demands(table, chord)
+  tuned_from = @tuned_from(chord)
+  @root = @place_root(table, chord, demands)
+  @sounding = @pitches(table, chord)
+  move = @move_key(table, chord)
+  slip = @measure_slip(chord)
+  Sung { chord, root: @root, slip, key: @key, tuned_from, move, conflicts: conflicts_in(demands) }
+}
+
+fn Written.root(self) -> Int { @words[0].note }
+
+// A held root counts as the first, and the others go in the order of their first ~.
+fn Written.held_notes(self) -> List<Int> {
+  var held = List<Int>()
+  if @words.has(Word { note: @root(), holds: true }) { held.push(@root()) }
+  for word in @words {
+    if word.holds { held.push_unique(word.note) }
+  }
+
+  held
+}
+
+fn Singers.demands(self, table: ModelTable, chord: Written) -> List<Demand> {
+  chord.held_notes().map(note => {
+    Demand { note, root: @sounding[note % 12].over(interval(table, chord.root(), note)) }
+  })
+}
+
+// Rules 2 and 6: the first held note fixes the root. With nothing held it's pure above the keynote,
+// and with no key the drift stays as it was.
+fn Singers.place_root(self, table: ModelTable, chord: Written, demands: [Demand]) -> Sound {
+  if demands.first() is some(first) { return first.root }
+  if @key is some(key) { key.pure_pitch(table, chord.root()) } else { @root }
+}
+
+// Rules 1 and 2: a held note keeps its pitch, and every other is pure above the root.
+fn Singers.pitches(self, table: ModelTable, chord: Written) -> Map<Int, Sound> {
+  held = chord.held_notes()
+  Map.of(chord.words, word => {
+    pure = @root.times(interval(table, chord.root(), word.note))
+    (word.note % 12, if held.has(word.note) { @sounding[word.note % 12] } else { pure })
+  })
+}
+
+// Rules 6 and 7: a held note takes the keynote to wherever makes the root pure above it.
+fn Singers.move_key(edit self, table: ModelTable, chord: Written) -> KeyMove? {
+  (key, note) = (try @key, try chord.held_notes().first())
+  (from, to) = (key.pitch, @root.over(interval(table, key.note, chord.root())))
+  if to == from { return none }
+
+  @key = Keynote { note: key.note, pitch: to }
+  @all_moves = @all_moves.times(to.over(from))
+  KeyMove { note, from, to }
+}
+
+// Rule 4: each pair of held notes that demand different roots is a conflict.
+fn conflicts_in(demands: [Demand]) -> List<(Demand, Demand)> {
+  var pairs = List<(Demand, Demand)>()
+  for at, second in demands {
+    for first in demands[..at] {
+      if first.root != second.root { pairs.push((first, second)) }
+    }
+  }
+
+  pairs
+}
+
+// A slip is measured from the latest root on the same piano key.
+fn Singers.measure_slip(edit self, chord: Written) -> Sound? {
+  slip = @earlier_roots.get(chord.root() % 12).map(earlier => @root.over(earlier))
+  @earlier_roots[chord.root() % 12] = @root
+  slip
+}
+
+fn Singers.tuned_from(self, chord: Written) -> Text {
+  if chord.is_after_piano() { return "the piano" }
+  if chord.held_notes().first() is some(note) { return "held {note_name(note)}" }
+  if @key is not none { return "the key" }
+  if @sounding.is_empty() { "the piano" } else { "nothing held" }
+}
+
+// The report's words.
+
+fn table_text(sung: [Sung]) -> Text {
+  headings: List<Text> = [
+    "line", "label", "root", "drift", "slip", "key", "key drift", "tuned from", "",
+  ]
+  rows: List<List<Text>> = [headings] + sung.map(chord => chord.row())
+  columns(rows, hidden: if sung[0].key is none { [5, 6] } else { [] })
+}
+
+fn Sung.row(self) -> List<Text> {
+  [
+    "{@chord.line}",
+    @chord.style.label.shown,
+    note_name(@chord.root()),
+    @root.drift(),
+    @slip?.drift() else "",
+    @key.map(key => note_name(key.note)) else "",
+    @key?.pitch.drift() else "",
+    @tuned_from,
+    if @conflicts.is_empty() { "" } else { "CONFLICT" },
+  ]
+}
+
+fn ending_text(last: Sung) -> Text {
+  root = "\nThe last root, {note_name(last.chord.root())}, is {ending(last.root)} piano tuning.\n"
+  key = last.key else return root
+  "{root}The key, {note_name(key.note)}, is {ending(key.pitch)} piano tuning.\n"
+}
+
+fn moves_text(sung: [Sung]) -> Text {
+  if sung[0].key is none { return "" }
+
+  var lines = List<Text>(), total = in_tune()
+  for Sung { chord, move, .. } in sung {
+    KeyMove { note, from, to } = move else continue
+    verb = if to.over(from).is_sharp() { "raises" } else { "lowers" }
+    size = gap_text(to, from)
+    lines.push("line {chord.line}: held {note_name(note)} {verb} the key by {size}.\n")
+    total = total.times(to.over(from))
+  }
+
+  if lines.is_empty() { return "\nNo held note moves the key.\n" }
+  "\nHeld notes move the key in {chord_count(lines.size)}, by {total.drift()} cents in all:\n"
+    + lines.join("")
+}
+
+fn conflicts_text(sung: [Sung]) -> Text {
+  flagged = sung.count(chord => not chord.conflicts.is_empty())
+  if flagged == 0 { return "" }
+
+  var text = "\nHeld notes conflict in {chord_count(flagged)}:\n"
+  for Sung { chord, conflicts, .. } in sung {
+    for (first, second) in conflicts {
+      (first_name, second_name) = (note_name(first.note), note_name(second.note))
+      text += "line {chord.line}: held {first_name} and {second_name} disagree by "
+        + "{gap_text(first.root, second.root)}. {first_name} puts the root at "
+        + "{first.root.drift()}, {second_name} at {second.root.drift()}.\n"
+    }
+  }
+
+  text
+}
+
+fn chord_count(count: Int) -> Text {
+  if count == 1 { "1 chord" } else { "{count} chords" }
 }
 
 fn gap_text(first: Sound, second: Sound) -> Text {
