@@ -1,10 +1,39 @@
 # pitch-drift
 
-Predicts how far a purely tuned choir drifts from piano tuning through a chord sequence, and flags
-the chords whose held notes can't agree. Given the key, it names the held notes that move it.
+This program tells a choir director why an unaccompanied piece ends flat, or sharp, even when
+everyone sings in tune. You give it the piece's chords and the notes that are held between them. It
+shows how far each chord has drifted from the piano, and flags the chords whose held notes can't
+agree. If you give it the key as well, it names the held notes that move the key.
+
+It measures pitch in **cents**. A cent is a hundredth of a semitone on the piano.
+
+## Why a choir that sings in tune goes flat
+A choir tunes each note of a chord to the chord's **root**, or base note, by a simple ratio of
+frequencies, such as 5/4 for a major third. These **pure** intervals are a little wider or narrower
+than the piano's. A note that's held into the next chord keeps its pitch, so that whole chord has to
+be tuned around it. The small differences are handed on from chord to chord, and they don't always
+cancel. When the first chord comes round again, it can be lower than it was.
+
+## An example
+Build the program, and run it on a table of ratios and a piece. The example table has the usual
+ratios of just intonation.
 
     stet release -o out/pitch-drift
     out/pitch-drift examples/just.ratios examples/sinking.chords
+
+This is the piece, examples/sinking.chords. Each chord has a label, then its root, then its other
+notes. A `~` marks a note that's held from the chord before.
+
+```
+// Every chord is pure, and the piece still ends flat.
+I:  C E G
+vi: A ~C ~E
+ii: D F ~A
+V:  G B ~D
+I:  C E ~G
+```
+
+The program prints this report:
 
 ```
 line  label  root   drift    slip  tuned from
@@ -17,19 +46,14 @@ line  label  root   drift    slip  tuned from
 The last root, C, is 21.51 cents flat of piano tuning.
 ```
 
-**Drift** is how far the root is from the piano, in cents. Some of that is harmless: a pure A in
-C major is always 15.64 flat. **Slip** is how far the root has moved since the last chord on the
-same root, so it shows the passage where pitch was really lost.
-
-With examples/conflict.chords, one chord is marked `CONFLICT`, and the report ends:
-
-```
-Held notes conflict in 1 chord:
-line 3: held D and A disagree by 21.51 cents (81/80). D puts the root at +3.91, A at -17.60.
-```
+**Drift** is how far the root is from the piano, in cents, and a minus means flat. Some drift is
+harmless, since a pure A in C major is always 15.64 cents flat. **Slip** is how far the root has
+moved since the last chord whose root was on the same piano key, however it was spelled. So it shows
+the passage where pitch was really lost. Here the choir comes back to C at 80/81 of its first pitch,
+which is about a fifth of a semitone flat.
 
 ## The two files
-In both, `//` starts a comment. Name the piece `-` to read it from standard input.
+In both files, `//` starts a comment. Name the piece `-` to read it from standard input.
 
 **The ratios** have a line for each interval above a root that the piece uses. An interval is `P`,
 `M`, `m`, `A` or `d` (perfect, major, minor, augmented, diminished) and its number. Spelling counts,
@@ -53,21 +77,48 @@ Keep each chord on its own line. Everything before a line's last colon is its la
 as `~C`, may stand alone.
 
 ## How chords are tuned
-In a piece with no key line:
+These rules apply in a piece with no key line.
 - The first root is taken from the piano.
 - A held note keeps its pitch and fixes the new root. The notes that aren't held are pure above it.
 - If nothing is held, the root moves by the piano's interval, so the drift stays as it was, unless
   a piano line comes first.
-- In a conflict, the first held note on the line tunes the chord. A held root counts as the first,
-  wherever its `~` is, so `D F ~A ~D` is reported just as `~D F ~A` is. The other held notes keep
-  their pitches, out of tune, until they're sung afresh.
+
+Two held notes **conflict** if they need the new root at different pitches. That happens in
+examples/conflict.chords:
+
+```
+// The D and A of an added-sixth-and-ninth chord are too close to be a pure fifth.
+bar 1: C E G A D
+bar 2: ~D F ~A
+bar 3: G B ~D
+bar 4: C E ~G
+```
+
+Its report marks the chord, and gives the gap between the two notes:
+
+```
+line  label  root  drift  slip  tuned from
+   2  bar 1  C      0.00        the piano
+   3  bar 2  D     +3.91        held D      CONFLICT
+   4  bar 3  G     +1.96        held D
+   5  bar 4  C      0.00  0.00  held G
+
+The last root, C, is exactly at piano tuning.
+
+Held notes conflict in 1 chord:
+line 3: held D and A disagree by 21.51 cents (81/80). D puts the root at +3.91, A at -17.60.
+```
+
+In a conflict, the first held note on the line tunes the chord. A held root counts as the first,
+wherever its `~` is, so `D F ~A ~D` is reported just as `~D F ~A` is. The other held notes keep
+their pitches, out of tune, until they're sung afresh.
 
 ## Keys
 With no key, `C E G`, `A ~C ~E`, `C E G` ends 15.64 cents flat, though a real choir would find its
-keynote again. To follow the key, put a **key line** before the first chord, and another wherever
-the key changes. It's the word `key`, one note with no `~`, and `major` or `minor` if you like,
-which changes nothing. It has no label and no colon, so `key: G` is a mistake. It gets no row, and
-notes can be held across it.
+**keynote**, the key's home note, again. To follow the key, put a **key line** before the first
+chord, and another wherever the key changes. It's the word `key`, one note with no `~`, and `major`
+or `minor` if you like, which changes nothing. It has no label and no colon, so `key: G` is a
+mistake. It gets no row, and notes can be held across it.
 
     key F# minor
 
@@ -82,7 +133,22 @@ notes can be held across it.
 - Any other new keynote is pure above the old one, as it then stands. A change of key isn't a move.
 
 So your table also needs the interval, as spelled, from the keynote up to each root, held or not,
-and up to each new keynote that isn't a return. With examples/in_key.chords, the report is:
+and up to each new keynote that isn't a return. This piece is examples/in_key.chords:
+
+```
+// The choir finds its keynote again after bar 1, but the tie in bar 3 takes the key with it.
+key C major
+bar 1: C E G
+       A ~C ~E
+bar 2: C E G
+       F A ~C
+bar 3: D ~F ~A
+       G B ~D
+key G
+bar 4: G B D
+```
+
+Its report has two more columns, and lists the moves:
 
 ```
 line  label  root   drift  slip  key  key drift  tuned from
@@ -113,7 +179,24 @@ And `G# B# D#`, then `Ab C Eb`, shows a slip of +41.06, though the key hasn't mo
 ## Piano lines
 Where you give the choir its note again, put a **piano line**. It's the word `piano`, in lower case,
 alone on its line but for a comment. It gets no row. A line with a colon is a chord, so
-`piano: C E G` is just sung softly. With examples/verses.chords, which has one on line 7:
+`piano: C E G` is just sung softly. This piece is examples/verses.chords:
+
+```
+// Each verse sinks by a comma, and the piano gives the pitch again in between.
+verse 1: C E G
+         A ~C ~E
+         D F ~A
+         G B ~D
+         C E ~G
+piano
+verse 2: C E G
+         A ~C ~E
+         D F ~A
+         G B ~D
+         C E ~G
+```
+
+In its report, the second verse starts at the piano's pitch:
 
 ```
 line  label    root   drift    slip  tuned from
@@ -147,65 +230,52 @@ the choir can't both hold its note and take the piano's. Remove the `~` or the p
 The exit code is 0 for a report, with or without conflicts, 1 for a mistake in a file, 2 for a wrong
 command line or a file that can't be read, and 3 if the report couldn't be written.
 
-## What's proved, and what's tested
-**Proved,** for every table and piece, however long:
-- **No line is skipped.** Each line that has more than space and a comment is read, in order and
-  with its own number, or else the run stops at a mistake.
-- **The table is yours.** Each interval is tuned by exactly the ratio that was read for it. The
-  program adds only the pure unison.
-- **Only mistakes are refused.** A table whose lines can all be read is refused exactly when a ratio
-  is more than a semitone out, makes a unison or an octave impure, or contradicts another. A piece
-  that has chords is only refused at a line that has a mistake.
-- **A chord is what you wrote after its label.** Its root is the first note, and no note is lost or
-  added. A note is held exactly when it has a `~`. Just one note with no `~` is never sung.
-- **A held note keeps exactly the same pitch.** A held root tunes its chord, or else the first held
-  note on the line does. Each note that isn't held is exactly your table's interval above the root.
-- **The drift on each row is that of the root as it's sung,** held or not.
-- **With no key, only held notes and piano lines change the drift.** The first root is the piano's.
-- **The piano gives exactly its own pitch,** however far the choir had drifted. At the first chord
-  after a piano line, that's the pitch of the keynote, or with no key of the root, whatever key
-  lines come between. That chord holds no note and lists no move.
-- **In a key, each root is exactly your table's interval above the keynote on its row.** That
-  keynote is the note on the latest key line.
-- **Only the listed held notes move the key.** The keynote's pitch is exactly the one that the piano
-  last gave, changed by your key lines and the moves since.
-- **A key that comes back differs from its earlier pitch by exactly the moves in between,** until
-  the piano gives the pitch again. Coming back needs no interval from your table.
-- **Every move is found, however slight,** with its line, its held note and its exact size. A move
-  is a chord whose root isn't pure above the keynote as it stood. The total is their exact sum.
-- **Rounding never builds up.** Pitches are kept and compared exactly, so two that are equal are
-  never taken as different, or the other way round.
-- **A chord is flagged exactly when two of its held notes disagree,** however slightly. That's
-  exactly when one of its notes is out of tune. Every such pair is found, with its exact gap, and no
-  other pair is.
-- **Each chord has one row,** with its own line number, root and drift, and any key and key drift.
-- **A slip is measured from the latest chord whose root is on the same piano key,** and never across
-  a piano line. That the row shows that slip is only tested.
+## What's proved, and what's only tested
+A proof is checked by the compiler, and covers every table and every piece, however long. A test
+only covers the cases that it tries.
 
-The proofs cover the tuning, and not the reading before it or the printing after it. So a pitch is
-proved exact, but the figure in cents that's printed for it is only tested. Nor do they cover a run
-that overflows or runs out of memory. src/distance.stet says what they mean by a pitch.
+**The tuning is proved,** from the point where your notes and ratios have been read:
+- A held note keeps exactly its pitch, and the first one tunes its chord. Every other note is
+  exactly your table's interval above the root. Pitches are never rounded on the way.
+- A chord is flagged exactly when two of its held notes disagree, however slightly, which is exactly
+  when one of its notes is out of tune. Every such pair is found, with its exact gap.
+- With no key, only held notes and piano lines change the drift.
+- In a key, each root is exactly your table's interval above the keynote. Only your key lines, the
+  piano and the moves change that keynote's pitch, and every move is found, with its exact size.
+- Until the next piano line, a key that comes back differs by exactly the moves in between.
+- At the first chord after a piano line, the keynote, or with no key the root, is the piano's.
+- No line or note is skipped. Each chord gets one row, with the drift of its root as it's sung.
+- A line of the piece is only refused if it has a mistake.
 
-**Only tested:**
-- Cutting off comments and labels, refusing other line breaks, and reading names and numbers. Every
-  note's name and key is tried, with every interval between two notes.
-- Telling key lines and piano lines from chords, reading a key line's words, and spotting the label
-  `key`.
-- That the earliest mistake is the one reported, the line that's given for one in the table, and
-  the words of each message.
-- Turning an exact pitch into cents, and a gap into a ratio. Each figure is worked out afresh, to
-  the nearest hundredth of a cent, and is tested after as many as thirty billion steps.
-- The order of a conflict's held notes, after the one that tunes the chord.
-- Whether a move "lowers" or "raises" the key. That's tested on distances as small as 2^-500.
-- The rest of the printed report: its layout, the label, slip and "tuned from" columns, the last
-  root and key, and the lists of moves and conflicts.
-- That the rules for piano lines change nothing in the report of a piece that has none.
-- The command line, passing the files to the proved code, and the exit codes.
+**Reading your files and writing the report are only tested.** That includes:
+- reading the names of notes and intervals, and telling the three kinds of line apart
+- the words of each message, and that the earliest mistake is the one that's reported
+- turning an exact pitch into cents or a ratio, and saying whether it's flat or sharp
+- the report's layout, its slip and "tuned from" columns, and everything below the table
+- the command line and the exit codes.
 
-Whole reports are compared with a separate model that multiplies exact fractions (src/model.tests).
-It draws doubled notes, double sharps and flats, labels, comments, key lines, piano lines, terms of
-up to 63 bits, and mistakes in both files. A piece of a million chords sinks 125,000 commas and
-comes back to exactly 0, in about two seconds, with a key or without. Another is brought back by
-100,000 piano lines, and a third leaves its key and returns 250,000 times.
+The tests compare whole reports on random pieces with those of a separate, slower program that uses
+exact fractions. They also sing pieces of a million chords, which take a few seconds each. The
+proofs don't rule out running out of memory, or a number that grows too large. Either would stop the
+run.
 
-**Checked as it runs:** that no number overflows. If one did, the run would stop.
+## For the next programmer
+NOTES.md has the rules that must always hold, and the finer points of the two files. To check a
+change, run `stet prove --thorough` and then `stet test --thorough --scripts`.
+
+| To find | Look in src/ at |
+|-|-|
+| the command line and the exit codes | main.stet |
+| how the files are read | source.stet, ratios.stet, piece.stet, chord.stet and notation.stet |
+| what the choir does at each line | choir.stet, then tuning.stet, conflicts.stet and key.stet |
+| the record of a piece, and the main claims | trace.stet, with specs/ for their terms and proofs/ for their lemmas |
+| the report's words and its table | report.stet, row.stet and cents.stet |
+| exact pitches | offset.stet, factors.stet and logs.stet, with distance.stet for what the claims mean by a pitch |
+| the tests of the whole command, by subject | end_to_end/ |
+| the slow model, and the comparison with it | model.tests and against_model.tests |
+
+The scripts in test/ run the built program on the examples and on the longest pieces.
+
+Two of the promises above rest on lemmas that nothing calls, so don't remove them. `pure_in_pitch`
+shows that a note sounds at its interval above the root. `flagged_exactly_when_impure` shows that a
+flag means that a note is out of tune.
