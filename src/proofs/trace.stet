@@ -191,13 +191,6 @@ proof fn keys_still_come_back(step: Step, before: Choir, after: Choir, steps: [S
   require step.is_after_piano == before.is_after_piano, identical(step.key, after.key())
   require (step.key is none) == (before.key() is none)
   claim keys_come_back(steps + [step]) and remembers_keys(after, steps + [step])
-
-  prove (steps + [step])[..steps.size] == steps
-  prove every factor: Factor {
-    if step.key is some(key) {
-      after.keynote_power(key.note.piano_key(), factor) == key.pitch.power(factor)
-    }
-  }
 }
 
 proof fn chord_is_followed(
